@@ -1,0 +1,88 @@
+// Splits a line of a record into words, and reads them in order.
+import scan
+import ./lines { Mistake, mistake }
+import ./play { Name }
+
+const separators = ascii_set(" \t,")
+const word_ends = ascii_set(" \t,\"")
+
+// These are names only in quotes.
+const keywords: List<Text> = ["all", "at", "bottom", "from", "in", "to", "top"]
+
+data Word { text: Text, is_quoted: Bool }
+
+pub type Words { words: List<Word>, next: Size = 0 }
+
+pub fn Words.of(line: Str) -> Words {
+  var scanner = scan.new(line), words = List<Word>()
+  loop {
+    scanner.skip_while(separators)
+    if scanner.is_at_end() or scanner.eat("#") { return Words { words } }
+    if scanner.eat("\"") {
+      words.push(Word { text: scanner.eat_until('"'), is_quoted: true })
+      if not scanner.eat("\"") { fail mistake("a quote isn't closed") }
+    } else {
+      words.push(Word { text: scanner.eat_until_one_of(word_ends), is_quoted: false })
+    }
+  }
+}
+
+pub fn Words.is_at_end(self) -> Bool { @next >= @words.size }
+
+// The next word, unless it's in quotes.
+fn Words.bare_word(self) -> Str? {
+  word = try @words.get(@next)
+  if word.is_quoted { none } else { word.text }
+}
+
+// Moves past the next word if it's this keyword.
+pub fn Words.eat(edit self, keyword: Str) -> Bool {
+  if @bare_word() != keyword { return false }
+  @next += 1
+  true
+}
+
+pub fn Words.keyword(edit self, keyword: Str) {
+  if not @eat(keyword) { fail @expected("'{keyword}'") }
+}
+
+pub fn Words.has_name(self) -> Bool {
+  word = @words.get(@next) else return false
+  word.is_quoted or not is_reserved(word.text)
+}
+
+// `what` describes the name for a message, as in "a zone".
+pub fn Words.name(edit self, what: Str) -> Name {
+  if not @has_name() { fail @expected(what) }
+  name = Name.of(@words[@next].text)
+    else fail mistake("{what} can't be empty or hold control characters")
+  @next += 1
+  name
+}
+
+// Reads one or more names.
+pub fn Words.names(edit self, what: Str) -> List<Name> {
+  var names: List<Name> = [@name(what)]
+  while @has_name() { names.push(@name(what)) }
+  names
+}
+
+pub fn Words.end(self) {
+  if not @is_at_end() { fail @expected("the end of the line") }
+}
+
+pub fn Words.expected(self, what: Str) -> Mistake {
+  word = @words.get(@next) else return mistake("expected {what}, but the line ends")
+  found = if word.is_quoted { "\"{word.text}\"" } else { "'{word.text}'" }
+  mistake("expected {what}, but found {found}")
+}
+
+fn is_reserved(word: Str) -> Bool {
+  word.starts_with("@") or keywords.any(keyword => keyword == word)
+}
+
+// Returns a name as a record would have it, which is in quotes if it needs them.
+pub fn written(name: Str) -> Text {
+  needs_quotes = is_reserved(name) or name.starts_with("#") or name.find_in(word_ends) is not none
+  if needs_quotes { "\"{name}\"" } else { name }
+}
