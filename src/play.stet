@@ -34,6 +34,8 @@ pub fn Table.new(zone_count: Size) -> Table {
   Table { piles: List.filled(zone_count, List<Card>()) }
 }
 
+pub fn Table.add_zone(edit self) { @piles.push([]) }
+
 // Panics if the step names a place that isn't there.
 pub fn Table.apply(edit self, step: Step) {
   match step {
