@@ -1,7 +1,8 @@
 // Reads the record of a session. README.md describes the format.
 import unicode
 import ./lines { BadInput, each_line, mistake }
-import ./play { Card, Name, Play, Step, Table, Zone }
+import ./play { Card, Name, Place, Play, Step, Table, Zone }
+import ./selection { Selection }
 import ./words { Words, written }
 
 // `faces` is indexed by Card.
@@ -13,6 +14,16 @@ type Reader {
   faces: List<Name> = [],
   steps: List<Step> = [],
   table: Table = Table.new(0),  // The table after `steps`.
+  move: Size = 0,               // The move that the latest steps belong to.
+}
+
+// The first word of a line, after the line that lists the seats.
+table Verb | is_move: Bool {
+  zone     | false
+  cards    | false
+  draw     | true
+  move     | true
+  reveal   | true
 }
 
 pub fn parse(input: [u8]) -> Session {
@@ -26,7 +37,7 @@ pub fn parse(input: [u8]) -> Session {
     fail BadInput { line: none, message: "there's no 'seats' line" }
   }
 
-  reader.steps.push(:end_move(0))
+  reader.end_move()
   Reader { seats, zones, faces, steps, .. } = take reader
   Session { play: Play { seats, zones, steps }, faces }
 }
@@ -35,15 +46,32 @@ fn Reader.read_line(edit self, edit words: Words) {
   if @seats.is_empty() {
     words.keyword("seats")
     @seats = read_new_seats(edit words)
-  } else if words.eat("zone") {
-    @read_zone(edit words)
-  } else if words.eat("cards") {
-    @read_cards(edit words)
   } else {
-    fail words.expected("'zone' or 'cards'")
+    verb = read_verb(edit words)
+    if verb.is_move {
+      @end_move()
+    } else if @move > 0 {
+      fail mistake("'{verb.name}' has to come before the first move")
+    }
+
+    match verb {
+      :zone => @read_zone(edit words)
+      :cards => @read_cards(edit words)
+      :draw => @read_move(selection.read_draw(edit words), edit words)
+      :move => @read_move(selection.read(edit words), edit words)
+      :reveal => @read_reveal(edit words)
+    }
   }
 
   words.end()
+}
+
+fn read_verb(edit words: Words) -> Verb {
+  for verb in Verb.all {
+    if words.eat(verb.name) { return verb }
+  }
+
+  fail words.expected("one of {Verb.all.map(verb => verb.name).join(", ")}")
 }
 
 // Each seat's stream is saved under the seat's name. So the name has to suit a file, and has to
@@ -88,6 +116,64 @@ fn Reader.read_cards(edit self, edit words: Words) {
     @take_step(:add(Card(@faces.size), zone))
     @faces.push(face)
   }
+}
+
+// from ZONE to ZONE [at top | at bottom | at @N]
+fn Reader.read_move(edit self, chosen: Selection, edit words: Words) {
+  words.keyword("from")
+  source = @read_zone_name(edit words)
+  words.keyword("to")
+  target = @read_zone_name(edit words)
+  landing = if words.eat("at") { read_landing(edit words) } else { Landing.position(1) }
+
+  // The cards are all chosen before any of them moves, and then go one at a time.
+  cards = @depths_of(chosen, source).map(depth => @table.piles[source][depth])
+  for card in cards {
+    depth = @table.piles[source].find(card) else panic("each card is chosen only once")
+    others = @table.piles[target].size - (if source == target { 1 } else { 0 })
+    new_depth = match landing {
+      :bottom => others
+      :position(n) if 1 <= n <= others + 1 => n - 1
+      :position(n) => fail mistake(
+        "a card can go at @1 to @{others + 1} in {written(@zones[target].name)}, but not at @{n}"
+      )
+    }
+
+    @take_step(:move(Place { zone: source, depth }, Place { zone: target, depth: new_depth }))
+  }
+}
+
+// Where a card goes in its new zone. The top is position 1.
+type Landing = position(Int) | bottom
+
+fn read_landing(edit words: Words) -> Landing {
+  if words.eat("top") { return :position(1) }
+  if words.eat("bottom") { return :bottom }
+  :position(words.number("@") else fail words.expected("'top', 'bottom' or a position such as @2"))
+}
+
+// reveal CARDS in ZONE to SEATS
+fn Reader.read_reveal(edit self, edit words: Words) {
+  chosen = selection.read(edit words)
+  words.keyword("in")
+  zone = @read_zone_name(edit words)
+  words.keyword("to")
+  seats = @read_seats(edit words)
+  for depth in @depths_of(chosen, zone) { @take_step(:reveal(Place { zone, depth }, seats)) }
+}
+
+fn Reader.depths_of(self, chosen: Selection, zone: Size) -> List<Size> {
+  pile = @table.piles[zone]
+  chosen.depths(
+    written(@zones[zone].name),
+    pile.size,
+    (depth, face) => @faces[Int(pile[depth])] == face,
+  )
+}
+
+fn Reader.end_move(edit self) {
+  @take_step(:end_move(@move))
+  @move += 1
 }
 
 fn Reader.take_step(edit self, take step: Step) {

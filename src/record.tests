@@ -59,3 +59,62 @@ test "mistakes in the setup" {
   expect mistake_in("cards pile A") == "there's no zone named pile"
   expect mistake_in("cards deck") == "expected a face, but the line ends"
 }
+
+test "cards are drawn one at a time, each onto the top" {
+  expect faces_after("draw from deck to hand") == "B C D|A X Y X"
+  expect faces_after("draw 3 from deck to hand") == "D|C B A X Y X"
+  expect faces_after("draw 4 from deck to hand at bottom") == "|X Y X A B C D"
+}
+
+test "cards are chosen by face, by position or as a run" {
+  expect faces_after("move C @1 from deck to hand") == "B D|A C X Y X"
+  expect faces_after("move top 2 from deck to hand at top") == "C D|B A X Y X"
+  expect faces_after("move bottom from deck to hand") == "A B C|D X Y X"
+  expect faces_after("move bottom 2 from deck to hand at @2") == "A B|X D C Y X"
+  expect faces_after("move all from hand to deck at @5") == "A B C D X Y X|"
+}
+
+test "a face means the highest copy that's left" {
+  expect faces_after("move X from hand to deck") == "X A B C D|Y X"
+  expect faces_after("move X X from hand to deck") == "X X A B C D|Y"
+}
+
+test "cards can move inside their zone" {
+  expect faces_after("move top 3 from deck to deck at bottom") == "D A B C|X Y X"
+  expect faces_after("move @3 @4 from deck to deck") == "D C A B|X Y X"
+  expect faces_after("move A from deck to deck at @4") == "B C D A|X Y X"
+}
+
+test "each line is one move, even if it finds no cards" {
+  moves = "reveal B @4 in deck to bob\ndraw 0 from deck to hand"
+  expect parse("{setup}\n{moves}").play.steps[7..] == [
+    :end_move(0),
+    :reveal(Place { zone: 0, depth: 1 }, ["bob"]),
+    :reveal(Place { zone: 0, depth: 3 }, ["bob"]),
+    :end_move(1),
+    :end_move(2),
+  ]
+}
+
+test "the setup ends at the first move" {
+  expect faces_after("draw from deck to hand\ncards deck E") fails BadInput {
+    line: 7,
+    message: "'cards' has to come before the first move",
+  }
+}
+
+test "mistakes in a move" {
+  expect mistake_in("play A") == "expected one of zone, cards, draw, move, reveal, but found 'play'"
+  expect mistake_in("draw 5 from deck to hand") == "deck has 4 cards, which is fewer than 5"
+  expect mistake_in("draw -1 from deck to hand") == "expected 'from', but found '-1'"
+  expect mistake_in("draw 99999999999999999999 from deck to hand")
+    == "99999999999999999999 is too large"
+  expect mistake_in("move from deck to hand") == "expected a card, but found 'from'"
+  expect mistake_in("move X from deck to hand") == "there's no X in deck"
+  expect mistake_in("move X X X from hand to deck") == "there's no other X in hand"
+  expect mistake_in("move A @1 from deck to hand") == "the card at @1 in deck is named twice"
+  expect mistake_in("move @0 from deck to hand") == "deck has 4 cards, so there's no @0"
+  expect mistake_in("reveal @5 in deck to all") == "deck has 4 cards, so there's no @5"
+  expect mistake_in("move A from deck to deck at @5")
+    == "a card can go at @1 to @4 in deck, but not at @5"
+}

@@ -67,6 +67,15 @@ pub fn Words.names(edit self, what: Str) -> List<Name> {
   names
 }
 
+// Reads a number if the next word is `prefix` and then digits.
+pub fn Words.number(edit self, prefix: Str = "") -> Int? {
+  digits = try @bare_word()?.strip_prefix(prefix)
+  if digits.is_empty() or not digits.bytes.all(byte => byte.is_digit()) { return none }
+  number = digits.to_int() else fail mistake("{digits} is too large")
+  @next += 1
+  number
+}
+
 pub fn Words.end(self) {
   if not @is_at_end() { fail @expected("the end of the line") }
 }
