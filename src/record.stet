@@ -1,4 +1,5 @@
 // Reads the record of a session. README.md describes the format.
+import random
 import unicode
 import ./lines { BadInput, each_line, mistake }
 import ./play { Card, Name, Place, Play, Step, Table, Zone }
@@ -15,15 +16,18 @@ type Reader {
   steps: List<Step> = [],
   table: Table = Table.new(0),  // The table after `steps`.
   move: Size = 0,               // The move that the latest steps belong to.
+  rng: random.Rng = random.new(0),
 }
 
 // The first word of a line, after the line that lists the seats.
 table Verb | is_move: Bool {
   zone     | false
   cards    | false
+  seed     | false
   draw     | true
   move     | true
   reveal   | true
+  shuffle  | true
 }
 
 pub fn parse(input: [u8]) -> Session {
@@ -57,9 +61,11 @@ fn Reader.read_line(edit self, edit words: Words) {
     match verb {
       :zone => @read_zone(edit words)
       :cards => @read_cards(edit words)
+      :seed => @rng = random.new(words.number() else fail words.expected("a number"))
       :draw => @read_move(selection.read_draw(edit words), edit words)
       :move => @read_move(selection.read(edit words), edit words)
       :reveal => @read_reveal(edit words)
+      :shuffle => @read_shuffle(edit words)
     }
   }
 
@@ -160,6 +166,19 @@ fn Reader.read_reveal(edit self, edit words: Words) {
   words.keyword("to")
   seats = @read_seats(edit words)
   for depth in @depths_of(chosen, zone) { @take_step(:reveal(Place { zone, depth }, seats)) }
+}
+
+// shuffle ZONE [to CARDS]
+//
+// The cards that are named end up on top, and the rest go below them at random. That order mustn't
+// depend on their faces, or swapping two hidden cards could change which other cards get drawn.
+fn Reader.read_shuffle(edit self, edit words: Words) {
+  zone = @read_zone_name(edit words)
+  named = if words.eat("to") { @depths_of(selection.read(edit words), zone) } else { List<Size>() }
+  is_named = Set.of(named)
+  var rest = @depths_of(:every_card, zone).filter(depth => not is_named.has(depth))
+  @rng.shuffle(edit rest)
+  @take_step(:shuffle(zone, named + rest))
 }
 
 fn Reader.depths_of(self, chosen: Selection, zone: Size) -> List<Size> {

@@ -104,7 +104,8 @@ test "the setup ends at the first move" {
 }
 
 test "mistakes in a move" {
-  expect mistake_in("play A") == "expected one of zone, cards, draw, move, reveal, but found 'play'"
+  expect mistake_in("play A")
+    == "expected one of zone, cards, seed, draw, move, reveal, shuffle, but found 'play'"
   expect mistake_in("draw 5 from deck to hand") == "deck has 4 cards, which is fewer than 5"
   expect mistake_in("draw -1 from deck to hand") == "expected 'from', but found '-1'"
   expect mistake_in("draw 99999999999999999999 from deck to hand")
@@ -117,4 +118,18 @@ test "mistakes in a move" {
   expect mistake_in("reveal @5 in deck to all") == "deck has 4 cards, so there's no @5"
   expect mistake_in("move A from deck to deck at @5")
     == "a card can go at @1 to @4 in deck, but not at @5"
+}
+
+test "a shuffle can give its whole outcome" {
+  expect faces_after("shuffle deck to C A D B") == "C A D B|X Y X"
+  expect faces_after("shuffle hand to @3 X Y") == "A B C D|X X Y"
+  expect mistake_in("shuffle deck to A A") == "there's no other A in deck"
+}
+
+test "the seed orders the cards that a shuffle doesn't name" {
+  outcomes = Set.of(List.filled_by(100, seed => faces_after("seed {seed}\nshuffle deck to C")))
+  expect outcomes
+    == Set.of(["A B D", "A D B", "B A D", "B D A", "D A B", "D B A"].map(rest => "C {rest}|X Y X"))
+  expect faces_after("shuffle deck") == faces_after("seed 0\nshuffle deck")
+  expect mistake_in("seed x") == "expected a number, but found 'x'"
 }
