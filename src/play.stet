@@ -62,3 +62,13 @@ pub fn reordered<T: Copy>(pile: [T], order: [Size]) -> List<T> {
 
   order.map(depth => pile[depth])
 }
+
+// Returns how many steps it takes to finish the move, or none if there's no such move.
+pub fn Play.steps_through(self, move: Size) -> Size? {
+  1 + try @steps.find_where(step => step == :end_move(move))
+}
+
+pub fn Play.last_move(self) -> Size {
+  some(:end_move(number)) = @steps.last() else panic("a play ends with the end of a move")
+  number
+}
