@@ -6,7 +6,7 @@ import ./words { written }
 
 pub fn true_table(session: Session, table: Table, move: Size) -> Text {
   rows = List.filled_by(table.piles.size, zone => {
-    faces = table.piles[zone].map(card => written(session.faces[Int(card)]))
+    faces = table.piles[zone].map(card => written(session.face(card)))
     zone_row(session.play.zones[zone].name, faces.size, faces)
   })
 

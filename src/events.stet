@@ -1,5 +1,6 @@
 // What a seat can watch of each step. This module never learns which card is which: it only follows
 // handles from place to place, as a player follows the backs of cards.
+import json { Json }
 import ./play { Name, Place, Step, Zone, move_item, reordered }
 
 // Stands for a card in one seat's stream, until a shuffle breaks its trail. Handles count up from 1
@@ -14,6 +15,8 @@ pub type Event =
   | reorder(Reorder)
   | shuffle(Shuffle)
   | end(End)
+
+pub Event is Json { tag = :member("type") }
 
 pub data Add { card: Handle, zone: Size }
 pub data Move { card: Handle, from: Size, to: Size, depth: Size }

@@ -36,6 +36,8 @@ pub fn Table.new(zone_count: Size) -> Table {
   Table { piles: List.filled(zone_count, List<Card>()) }
 }
 
+pub fn Table.card_at(self, place: Place) -> Card { @piles[place.zone][place.depth] }
+
 pub fn Table.add_zone(edit self) { @piles.push([]) }
 
 // Panics if the step names a place that isn't there.

@@ -9,6 +9,8 @@ import ./words { Words, written }
 // `faces` is indexed by Card.
 pub data Session { play: Play, faces: List<Name> }
 
+pub fn Session.face(self, card: Card) -> Name { @faces[Int(card)] }
+
 type Reader {
   seats: List<Name>,
   zones: List<Zone> = [],

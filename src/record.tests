@@ -12,7 +12,7 @@ const setup = """
 fn faces_after(more: Str) -> Text {
   session = parse("{setup}\n{more}")
   table = table_after(session.play.zones.size, session.play.steps)
-  table.piles.map(pile => pile.map(card => session.faces[Int(card)]).join(" ")).join("|")
+  table.piles.map(pile => pile.map(card => session.face(card)).join(" ")).join("|")
 }
 
 // Returns what's wrong with the line, if it comes right after the setup.
