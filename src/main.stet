@@ -6,9 +6,12 @@ import ./display
 import ./lines { BadInput }
 import ./play { table_after }
 import ./record
+import ./stream
 
 // Splits the record of a card game into what each seat could see.
 type Command =
+  // write each seat's stream to FOLDER/SEAT.jsonl
+  | encode(record: cli.FileOrDash, folder: cli.File)
   | table(record: cli.FileOrDash, When)  // print the true table
 
 data When {
@@ -37,9 +40,30 @@ fn main() -> u8 {
 
 fn run(command: Command) {
   match command {
+    :encode(file, folder) => encode(file, folder.path())
     :table(file, when) => print(true_table(load(file, record.parse), when))
   }
 }
+
+fn encode(file: cli.FileOrDash, folder: Path) {
+  session = load(file, record.parse)
+  {
+    for seat in session.play.seats {
+      if file.path() is some(source) and io.is_same_file(source, stream_path(folder, seat)) {
+        fail Failure { fault: :bad_request, message: "{seat}'s stream would replace the record" }
+      }
+    }
+
+    io.make_folders(folder)
+    for seat in session.play.seats {
+      io.save(stream_path(folder, seat), stream.split(session, seat).text())
+    }
+  } catch io.Error(e) {
+    fail Failure { fault: :lost_output, message: "not every stream was written: {e}" }
+  }
+}
+
+fn stream_path(folder: Path, seat: Str) -> Path { "{folder}/{seat}.jsonl" }
 
 fn true_table(session: record.Session, when: When) -> Text {
   play = session.play

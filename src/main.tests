@@ -1,5 +1,5 @@
 // These tests run the real main on a simulated machine.
-import server/scenarios { CommandResult, run_command, start_command }
+import server/scenarios { CommandResult, read_file, run_command, start_command, write_file }
 
 const example: [u8] = embed "../examples/courtiers.txt"
 
@@ -44,6 +44,36 @@ test "a bad record or request is refused" with scenarios {
     expect run_command("table game --after 11")
       == refused(2, "there's no move 11, since the last is 10")
     expect run_command("table game --after -1").exit_code == 2
+  })
+}
+
+test "encode writes a stream for each seat" with scenarios {
+  with_tool(() => {
+    expect run_command("encode game out/streams") == CommandResult {}
+    session = record.parse(example)
+    for seat in ["ann", "bob", "cy"] {
+      expect read_file("out/streams/{seat}.jsonl") == stream.split(session, seat).text()
+    }
+  })
+}
+
+test "a record with a mistake changes no stream" with scenarios {
+  with_tool(() => {
+    expect run_command("encode game out") == CommandResult {}
+    before = read_file("out/ann.jsonl")
+    write_file("bad", concat([example, "shuffle deck\nmove King from cy-hand to discard"]))
+    expect run_command("encode bad out") == refused(1, "bad:24: there's no King in cy-hand")
+    expect read_file("out/ann.jsonl") == before
+  })
+}
+
+test "encode doesn't replace its record, and reports a folder that it can't write" with scenarios {
+  with_tool(() => {
+    write_file("bob.jsonl", example)
+    expect run_command("encode bob.jsonl .") == refused(2, "bob's stream would replace the record")
+    expect read_file("ann.jsonl") is none
+    expect run_command("encode - game", input: example)
+      == refused(3, `not every stream was written: "game": it isn't a folder`)
   })
 }
 
