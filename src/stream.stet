@@ -1,9 +1,11 @@
 // One seat's stream: a line of JSON for the header, and then one for each message.
 import json { Json }
 import ./events { Event, watch }
+import ./lines { BadInput, each_line, mistake }
 import ./play { Name, Zone }
 import ./record { Session }
 import ./sight { sightings }
+import ./view { View }
 
 pub data Header { seat: Name, zones: List<Zone> }
 
@@ -27,4 +29,47 @@ pub fn Stream.text(self) -> Text {
   var text = "{json.encode(@header)}\n"
   for message in @messages { text.add("{json.encode(message)}\n") }
   text
+}
+
+// Accepts a stream only if each message fits the view so far, and its last move is complete.
+pub fn parse(input: [u8]) -> Stream {
+  var header: Header? = none, messages = List<Message>(), view = View.new(0)
+  each_line(input, line => {
+    if header is none {
+      first = parse_line<Header>(line, "a stream's header")
+      view = View.new(first.zones.size)
+      header = first
+    } else {
+      message = parse_line<Message>(line, "a message")
+      view.apply(message.event, message.face)
+      messages.push(message)
+    }
+  })
+
+  some(complete) = header else fail BadInput { line: none, message: "the stream is empty" }
+  if messages.last()?.event is not some(:end(_)) {
+    fail BadInput { line: none, message: "the stream is cut off in move {view.move}" }
+  }
+
+  Stream { header: complete, messages }
+}
+
+fn parse_line<T: Json + Owned>(line: Str, what: Str) -> T {
+  json.decode_strict<T>(line) catch e { fail mistake("this isn't {what}: {e}") }
+}
+
+// Returns how many messages it takes to finish the move, or none if there's no such move.
+pub fn Stream.messages_through(self, move: Size) -> Size? {
+  1 + try @messages.find_where(message => message.event is :end(end) and end.move == move)
+}
+
+pub fn Stream.last_move(self) -> Size {
+  some(:end(end)) = @messages.last()?.event else panic("a stream ends with the end of a move")
+  end.move
+}
+
+pub fn view_after(zone_count: Size, messages: [Message]) -> View {
+  var view = View.new(zone_count)
+  for message in messages { view.apply(message.event, message.face) }
+  view
 }

@@ -31,3 +31,50 @@ test "the stream of a seat that draws a card" {
 test "the other seat gets only the face that's revealed to it" {
   expect split(record.parse(game), "bob").messages.filter_map(message => message.face) == ["Ace"]
 }
+
+fn ann_stream() -> Stream { split(record.parse(game), "ann") }
+
+test "a stream reads back" { expect parse(ann_stream().text()) == ann_stream() }
+
+// Returns what's wrong with Ann's stream once some of its text is replaced.
+fn damage(from: Str, to: Str) -> Text {
+  _ = parse(ann_stream().text().replace(from, to)) catch e {
+    return if e.line is some(line) { "{line}: {e.message}" } else { e.message }
+  }
+
+  "nothing"
+}
+
+test "a message that doesn't fit the view is refused" {
+  expect damage(`"card":2,"zone":0`, `"card":1,"zone":0`) == "3: the next new handle should be #2"
+  expect damage(`"card":2,"zone":0`, `"card":2,"zone":2`) == "3: there's no zone 2"
+  expect damage(`"first":3`, `"first":1`) == "5: the next new handle should be #3"
+  expect damage(`"move":1}`, `"move":2}`) == "6: expected the end of move 1"
+  expect damage(`"move":1}`, `"move":1},"face":"Ace"`) == "6: there's a face, but no card for it"
+  expect damage(`"card":3`, `"card":1`) == "7: #1 isn't in zone 0"
+  expect damage(`"to":1`, `"to":2`) == "7: there's no zone 2"
+  expect damage(`"depth":0`, `"depth":1`) == "7: zone 1 isn't that deep"
+  expect damage("[3]", each("[]", "[4]", "[3,3]"))
+    == "9: the new order doesn't list each of the zone's cards once"
+  expect damage(`4,"zone":0,"seats":["bob"]}`, `3,"zone":1,"seats":["ann"]},"face":"Ace"`)
+    == "11: #3 was King, and now it's Ace"
+}
+
+test "text that isn't a stream is refused" {
+  expect parse("") fails BadInput { line: none, message: "the stream is empty" }
+  expect damage(`"seat"`, `"chair"`).starts_with("1: this isn't a stream's header: ")
+  expect damage("King", each("", `\u001b`)).starts_with("7: this isn't a message: ")
+}
+
+test "a stream that's cut off is refused, unless it ends with a whole move" {
+  text = ann_stream().text()
+  for size in 0..text.size {
+    kept = text[..size].trim()
+    is_whole = kept.lines().last() is some(last) and last.contains(`"end"`) and last.ends_with("}}")
+    if is_whole {
+      expect parse(text[..size]).text().trim() == kept
+    } else {
+      expect parse(text[..size]) fails BadInput { .. }
+    }
+  }
+}
