@@ -2,6 +2,8 @@
 import unicode
 import ./play { Table }
 import ./record { Session }
+import ./stream { Header }
+import ./view { View, ViewCard }
 import ./words { written }
 
 pub fn true_table(session: Session, table: Table, move: Size) -> Text {
@@ -11,6 +13,48 @@ pub fn true_table(session: Session, table: Table, move: Size) -> Text {
   })
 
   "The true table {moment(move)}\n{zone_table(rows)}"
+}
+
+pub fn seat_view(header: Header, view: View, move: Size) -> Text {
+  rows = List.filled_by(view.piles.size, zone => {
+    pile = view.piles[zone]
+    zone_row(header.zones[zone].name, pile.size, card_labels(pile))
+  })
+
+  "{header.seat}'s view {moment(move)}\n{zone_table(rows)}"
+}
+
+// Three or more unknown cards whose handles count up share one label, as in "#4-#9".
+fn card_labels(pile: [ViewCard]) -> List<Text> {
+  var labels = List<Text>(), at = 0
+  while at < pile.size {
+    run = unknown_run(pile[at..])
+    if run >= 3 {
+      labels.push("{label(pile[at])}-{label(pile[at + run - 1])}")
+      at += run
+    } else {
+      labels.push(label(pile[at]))
+      at += 1
+    }
+  }
+
+  labels
+}
+
+fn unknown_run(cards: [ViewCard]) -> Size {
+  for at, card in cards {
+    if card.face is not none or Int(card.handle) != Int(cards[0].handle) + at { return at }
+  }
+
+  cards.size
+}
+
+fn label(card: ViewCard) -> Text {
+  if card.face is some(face) {
+    "#{Int(card.handle)} {written(face)}"
+  } else {
+    "#{Int(card.handle)}"
+  }
 }
 
 fn moment(move: Size) -> Text {

@@ -6,13 +6,14 @@ import ./display
 import ./lines { BadInput }
 import ./play { table_after }
 import ./record
-import ./stream
+import ./stream { Stream, view_after }
 
 // Splits the record of a card game into what each seat could see.
 type Command =
   // write each seat's stream to FOLDER/SEAT.jsonl
   | encode(record: cli.FileOrDash, folder: cli.File)
-  | table(record: cli.FileOrDash, When)  // print the true table
+  | decode(stream: cli.FileOrDash, When)  // print a seat's view of the table
+  | table(record: cli.FileOrDash, When)   // print the true table
 
 data When {
   after: Size?,  // after move N, where 0 is the setup (default: the last move)
@@ -41,6 +42,7 @@ fn main() -> u8 {
 fn run(command: Command) {
   match command {
     :encode(file, folder) => encode(file, folder.path())
+    :decode(file, when) => print(seat_view(load(file, stream.parse), when))
     :table(file, when) => print(true_table(load(file, record.parse), when))
   }
 }
@@ -64,6 +66,16 @@ fn encode(file: cli.FileOrDash, folder: Path) {
 }
 
 fn stream_path(folder: Path, seat: Str) -> Path { "{folder}/{seat}.jsonl" }
+
+fn seat_view(received: Stream, when: When) -> Text {
+  move = when.after else received.last_move()
+  count = received.messages_through(move) else fail no_such_move(move, received.last_move())
+  view = view_after(received.header.zones.size, received.messages[..count]) catch _ {
+    panic("a stream is checked as it's read")
+  }
+
+  display.seat_view(received.header, view, move)
+}
 
 fn true_table(session: record.Session, when: When) -> Text {
   play = session.play

@@ -77,6 +77,47 @@ test "encode doesn't replace its record, and reports a folder that it can't writ
   })
 }
 
+test "decode prints a seat's view after any move" with scenarios {
+  with_tool(() => {
+    expect run_command("encode game out") == CommandResult {}
+    expect run_command("decode out/ann.jsonl --after 8") == printed("""
+      ann's view after move 8
+      deck      5  #16-#20
+      ann-hand  1  #14 King
+      bob-hand  2  #15, #12 Baron
+      cy-hand   1  #13
+      discard   1  #11 Priest
+      """)
+    expect run_command("decode out/ann.jsonl") == printed("""
+      ann's view after move 10
+      deck      6  #16-#20, #22
+      ann-hand  1  #14 King
+      bob-hand  1  #21
+      cy-hand   1  #13
+      discard   1  #11 Priest
+      """)
+    expect run_command("decode -", input: read_file("out/bob.jsonl") else "") == printed("""
+      bob's view after move 10
+      deck      6  #16-#20, #15 Maid
+      ann-hand  1  #14
+      bob-hand  1  #12 Baron
+      cy-hand   1  #13
+      discard   1  #11 Priest
+      """)
+  })
+}
+
+test "decode refuses a move that isn't there, and damage anywhere in the stream" with scenarios {
+  with_tool(() => {
+    expect run_command("encode game out") == CommandResult {}
+    expect run_command("decode out/cy.jsonl --after 11")
+      == refused(2, "there's no move 11, since the last is 10")
+    damaged = (read_file("out/cy.jsonl") else "").replace(`"move":10`, `"move":12`)
+    expect run_command("decode - --after 1", input: damaged)
+      == refused(1, "standard input:32: expected the end of move 10")
+  })
+}
+
 test "a reader that goes away ends the tool with 141" with scenarios {
   with_tool(() => {
     process = start_command("table game")

@@ -30,6 +30,19 @@ END
 expect_exit 0 "$PROGRAM" table game
 expect_text out 'deck  2  Ace, Queen'
 
+expect_exit 0 "$PROGRAM" encode game streams
+expect_exit 0 "$PROGRAM" decode streams/ann.jsonl
+expect_text out 'hand  1  #4 King'
+if grep -E 'Ace|King|Queen' streams/bob.jsonl; then echo 'bob was sent a face'; exit 1; fi
+
+# Ann sees neither the Ace nor the Queen.
+sed 's/Ace/Spare/; s/Queen/Ace/; s/Spare/Queen/' game > swapped
+expect_exit 0 "$PROGRAM" encode swapped others
+cmp streams/ann.jsonl others/ann.jsonl
+
+expect_exit 1 "$PROGRAM" decode game
+expect_text err "game:1: this isn't a stream's header"
+
 expect_exit 2 "$PROGRAM" table missing
 expect_text err 'no such file or folder'
 
