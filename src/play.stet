@@ -32,7 +32,40 @@ pub data Play { seats: List<Name>, zones: List<Zone>, steps: List<Step> }
 // The true table, which has a pile for each zone, with its top card first.
 pub type Table { pub readonly piles: List<List<Card>> }
 
+// The piles of the true table after these steps, as the claims know it.
+pub spec fn piles_after(zone_count: Size, steps: [Step]) -> List<List<Card>> {
+  claim result.size == zone_count
+
+  last = steps.last() else return range_list(0, zone_count).map(_ => List<Card>())
+  stepped(piles_after(zone_count, steps[..steps.size - 1]), last)
+}
+
+// A step that names a place that isn't there changes nothing. The code panics instead.
+pub spec fn stepped(piles: [List<Card>], step: Step) -> List<List<Card>> {
+  claim result.size == piles.size
+
+  match step {
+    :add(card, zone) if zone < piles.size => piles.with_item_at(zone, piles[zone] + [card])
+    :move(from, to) if card_in(piles, from) is some(card) and to.zone < piles.size => {
+      others = piles.with_item_at(from.zone, piles[from.zone].without(from.depth))
+      target = others[to.zone]
+      if to.depth > target.size { return piles }
+      others.with_item_at(to.zone, target[..to.depth] + [card] + target[to.depth..])
+    }
+    :shuffle(zone, order)
+      if zone < piles.size and every depth in order { depth < piles[zone].size } =>
+        piles.with_item_at(zone, order.map(depth => piles[zone][depth]))
+    else => piles
+  }
+}
+
+pub spec fn card_in(piles: [List<Card>], place: Place) -> Card? {
+  if place.zone < piles.size { piles[place.zone].get(place.depth) } else { none }
+}
+
 pub fn Table.new(zone_count: Size) -> Table {
+  claim result.piles == piles_after(zone_count, [])
+
   Table { piles: List.filled(zone_count, List<Card>()) }
 }
 
@@ -42,6 +75,8 @@ pub fn Table.add_zone(edit self) { @piles.push([]) }
 
 // Panics if the step names a place that isn't there.
 pub fn Table.apply(edit self, step: Step) {
+  claim @piles == stepped(old @piles, step)
+
   match step {
     :add(card, zone) => @piles[zone].push(card)
     :move(from, to) => move_item(edit @piles, from, to)
@@ -51,8 +86,15 @@ pub fn Table.apply(edit self, step: Step) {
 }
 
 pub fn table_after(zone_count: Size, steps: [Step]) -> Table {
+  claim result.piles == piles_after(zone_count, steps)
+
   var table = Table.new(zone_count)
-  for step in steps { table.apply(step) }
+  for at, step in steps {
+    invariant table.piles == piles_after(zone_count, steps[..at])
+
+    table.apply(step)
+  }
+
   table
 }
 

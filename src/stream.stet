@@ -2,9 +2,9 @@
 import json { Json }
 import ./events { Event, watch }
 import ./lines { BadInput, each_line, mistake }
-import ./play { Name, Zone }
+import ./play { Card, Name, Zone }
 import ./record { Session }
-import ./sight { sightings }
+import ./sight { can_see, sightings }
 import ./view { View }
 
 pub data Header { seat: Name, zones: List<Zone> }
@@ -18,6 +18,20 @@ pub Header is Json { is_saved = true }
 pub Message is Json { is_saved = true }
 
 pub fn split(session: Session, seat: Name) -> Stream {
+  // The header has only the seat's name and the zones.
+  claim result.header == Header { seat, zones: session.play.zones }
+
+  // A message has a face only if the seat can see a card with that face at that very step.
+  claim result.messages.size == session.play.steps.size
+  claim every i in 0..result.messages.size {
+    if result.messages[i].face is some(face) {
+      any card: Card {
+        can_see(session.play.zones, session.play.steps[..i + 1], seat, card)
+          and session.faces.get(Int(card)) == face
+      }
+    }
+  }
+
   play = session.play
   events = watch(play.zones, play.steps, seat)
   faces = sightings(play.zones, play.steps, seat).map(seen => seen.map(card => session.face(card)))
