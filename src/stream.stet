@@ -2,7 +2,7 @@
 import json { Json }
 import ./events { Event, watch }
 import ./lines { BadInput, each_line, mistake }
-import ./play { Card, Name, Zone }
+import ./play { Card, Name, Play, Zone }
 import ./record { Session }
 import ./sight { can_see, sightings }
 import ./view { View }
@@ -37,6 +37,28 @@ pub fn split(session: Session, seat: Name) -> Stream {
   faces = sightings(play.zones, play.steps, seat).map(seen => seen.map(card => session.face(card)))
   messages = List.filled_by(events.size, i => Message { event: events[i], face: faces[i] })
   Stream { header: Header { seat, zones: play.zones }, messages }
+}
+
+// Whether the seat ever gets to see the card.
+pub spec fn ever_sees(play: Play, seat: Str, card: Card) -> Bool {
+  any i in 0..play.steps.size { can_see(play.zones, play.steps[..i + 1], seat, card) }
+}
+
+// Swapping two cards that a seat never sees leaves its stream byte for byte the same.
+pub proof fn unseen_swap_changes_nothing(
+  session: Session,
+  swapped: Session,
+  seat: Name,
+  a: Card,
+  b: Card,
+) {
+  require 0 <= Int(a) < session.faces.size, 0 <= Int(b) < session.faces.size
+  require swapped.play == session.play, swapped.faces == session.faces.swapped(Int(a), Int(b))
+  require not ever_sees(session.play, seat, a), not ever_sees(session.play, seat, b)
+
+  claim if split(session, seat) returns before and split(swapped, seat) returns after {
+    if before.text() returns sent and after.text() returns sent_after { sent_after == sent }
+  }
 }
 
 pub fn Stream.text(self) -> Text {
