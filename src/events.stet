@@ -1,7 +1,7 @@
 // What a seat can watch of each step. This module never learns which card is which: it only follows
 // handles from place to place, as a player follows the backs of cards.
 import json { Json }
-import ./play { Name, Place, Step, Zone, move_item, reordered }
+import ./play { Name, Place, Step, Zone, move_item, piles_after, reordered, stepped, Card }
 
 // Stands for a card in one seat's stream, until a shuffle breaks its trail. Handles count up from 1
 // and are never used again.
@@ -30,6 +30,15 @@ pub data Shuffle { zone: Size, first: Handle }
 
 pub data End { move: Size }
 
+// How many cards the event says that the zone gains, or loses if it's negative.
+pub spec fn gain(event: Event, zone: Int) -> Int {
+  match event {
+    :add(add) => if add.zone == zone { 1 } else { 0 }
+    :move(move) => (if move.to == zone { 1 } else { 0 }) - (if move.from == zone { 1 } else { 0 })
+    :reveal(_) | :reorder(_) | :shuffle(_) | :end(_) => 0
+  }
+}
+
 // A lone card has nothing to hide among, and cards that the seat can see don't hide at all.
 fn breaks_trail(zone: Zone, card_count: Size, seat: Str) -> Bool {
   card_count >= 2 and not zone.is_seen_by(seat)
@@ -38,10 +47,34 @@ fn breaks_trail(zone: Zone, card_count: Size, seat: Str) -> Bool {
 // The table as one seat follows it.
 type Trail { piles: List<List<Handle>>, next_handle: Int = 1 }
 
+spec fn Trail.has_counts_of(self, piles: [List<Card>]) -> Bool {
+  @piles.size == piles.size
+    and every zone in 0..piles.size { @piles[zone].size == piles[zone].size }
+}
+
+// Whether the event changes each zone's count as the last of these steps does, and ends the same
+// move.
+pub spec fn describes(event: Event, zone_count: Size, steps: [Step]) -> Bool {
+  last = steps.last() else return false
+  before = piles_after(zone_count, steps[..steps.size - 1])
+  after = piles_after(zone_count, steps)
+  (every zone in 0..zone_count { after[zone].size == before[zone].size + gain(event, zone) })
+    and (if last is :end_move(move) { event == :end(End { move }) } else { event is not :end(_) })
+}
+
 // Returns one event for each step.
 pub fn watch(zones: [Zone], steps: [Step], seat: Str) -> List<Event> {
+  claim result.size == steps.size
+  claim every i in 0..steps.size { describes(result[i], zones.size, steps[..i + 1]) }
+
   var trail = Trail { piles: List.filled(zones.size, List<Handle>()) }, events = List<Event>()
-  for step in steps { events.push(trail.follow(zones, step, seat)) }
+  for at, step in steps {
+    invariant events.size == at and trail.has_counts_of(piles_after(zones.size, steps[..at]))
+    invariant every i in 0..at { describes(events[i], zones.size, steps[..i + 1]) }
+
+    events.push(trail.follow(zones, step, seat))
+  }
+
   events
 }
 

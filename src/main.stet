@@ -4,9 +4,8 @@ import io
 import system
 import ./display
 import ./lines { BadInput }
-import ./play { table_after }
 import ./record
-import ./stream { Stream, view_after }
+import ./stream { Stream }
 
 // Splits the record of a card game into what each seat could see.
 type Command =
@@ -69,19 +68,15 @@ fn stream_path(folder: Path, seat: Str) -> Path { "{folder}/{seat}.jsonl" }
 
 fn seat_view(received: Stream, when: When) -> Text {
   move = when.after else received.last_move()
-  count = received.messages_through(move) else fail no_such_move(move, received.last_move())
-  view = view_after(received.header.zones.size, received.messages[..count]) catch _ {
-    panic("a stream is checked as it's read")
-  }
-
+  found = received.view_after(move) catch _ { panic("a stream is checked as it's read") }
+  view = found else fail no_such_move(move, received.last_move())
   display.seat_view(received.header, view, move)
 }
 
 fn true_table(session: record.Session, when: When) -> Text {
-  play = session.play
-  move = when.after else play.last_move()
-  step_count = play.steps_through(move) else fail no_such_move(move, play.last_move())
-  display.true_table(session, table_after(play.zones.size, play.steps[..step_count]), move)
+  move = when.after else session.play.last_move()
+  table = session.play.table_after(move) else fail no_such_move(move, session.play.last_move())
+  display.true_table(session, table, move)
 }
 
 fn no_such_move(move: Size, last_move: Size) -> Failure {

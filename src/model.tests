@@ -2,7 +2,7 @@
 // The real code gets only that record's text, and is judged by the text of its streams.
 import random
 import ./record
-import ./stream { view_after }
+import ./stream
 
 type Seat = ann | bob | cy
 
@@ -133,8 +133,7 @@ test "after each move, a view has every card, and just the faces that its seat c
   received = stream.parse(models[models.size - 1].stream(seat))
   expect received.last_move() == models.size - 1
   for move, model in models {
-    count = received.messages_through(move) else panic("the stream has every move")
-    view = view_after(Area.all.size, received.messages[..count])
+    view = received.view_after(move) else panic("the stream has every move")
     expect view.piles.map(pile => pile.map(card => "{card.face else "?"}"))
       == model.piles.map(pile => pile.map(card => if card.knows.has(seat) {
         "{card.face}"

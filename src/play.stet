@@ -53,8 +53,10 @@ pub spec fn stepped(piles: [List<Card>], step: Step) -> List<List<Card>> {
       others.with_item_at(to.zone, target[..to.depth] + [card] + target[to.depth..])
     }
     :shuffle(zone, order)
-      if zone < piles.size and every depth in order { depth < piles[zone].size } =>
-        piles.with_item_at(zone, order.map(depth => piles[zone][depth]))
+      if zone < piles.size
+        and order.size == piles[zone].size
+        and every depth in order { depth < order.size } =>
+          piles.with_item_at(zone, order.map(depth => piles[zone][depth]))
     else => piles
   }
 }
@@ -85,7 +87,7 @@ pub fn Table.apply(edit self, step: Step) {
   }
 }
 
-pub fn table_after(zone_count: Size, steps: [Step]) -> Table {
+fn replay(zone_count: Size, steps: [Step]) -> Table {
   claim result.piles == piles_after(zone_count, steps)
 
   var table = Table.new(zone_count)
@@ -109,9 +111,10 @@ pub fn reordered<T: Copy>(pile: [T], order: [Size]) -> List<T> {
   order.map(depth => pile[depth])
 }
 
-// Returns how many steps it takes to finish the move, or none if there's no such move.
-pub fn Play.steps_through(self, move: Size) -> Size? {
-  1 + try @steps.find_where(step => step == :end_move(move))
+// Returns none if there's no such move.
+pub fn Play.table_after(self, move: Size) -> Table? {
+  last = try @steps.find_where(step => step == :end_move(move))
+  replay(@zones.size, @steps[..last + 1])
 }
 
 pub fn Play.last_move(self) -> Size {

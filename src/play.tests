@@ -2,7 +2,7 @@
 // two zones.
 fn piles_after(steps: [Step]) -> List<List<Int>> {
   setup = List.filled_by(3, n => Step.add(Card(n), 0))
-  table_after(2, setup + steps).piles.map(pile => pile.map(card => Int(card)))
+  replay(2, setup + steps).piles.map(pile => pile.map(card => Int(card)))
 }
 
 fn place(zone: Size, depth: Size) -> Place { Place { zone, depth } }

@@ -1,5 +1,3 @@
-import ./play { table_after }
-
 const setup = """
   seats ann bob
   zone deck
@@ -11,7 +9,7 @@ const setup = """
 // Returns the faces in each zone at the end of the setup and then these lines, as in "A B|X".
 fn faces_after(more: Str) -> Text {
   session = parse("{setup}\n{more}")
-  table = table_after(session.play.zones.size, session.play.steps)
+  table = session.play.table_after(session.play.last_move()) else panic("the last move is there")
   table.piles.map(pile => pile.map(card => session.face(card)).join(" ")).join("|")
 }
 

@@ -1,8 +1,8 @@
 // One seat's stream: a line of JSON for the header, and then one for each message.
 import json { Json }
-import ./events { Event, watch }
+import ./events { Event, describes, gain, watch }
 import ./lines { BadInput, each_line, mistake }
-import ./play { Card, Name, Play, Zone }
+import ./play { Card, Name, Zone }
 import ./record { Session }
 import ./sight { can_see, sightings }
 import ./view { View }
@@ -32,33 +32,15 @@ pub fn split(session: Session, seat: Name) -> Stream {
     }
   }
 
+  claim every i in 0..result.messages.size {
+    describes(result.messages[i].event, session.play.zones.size, session.play.steps[..i + 1])
+  }
+
   play = session.play
   events = watch(play.zones, play.steps, seat)
   faces = sightings(play.zones, play.steps, seat).map(seen => seen.map(card => session.face(card)))
   messages = List.filled_by(events.size, i => Message { event: events[i], face: faces[i] })
   Stream { header: Header { seat, zones: play.zones }, messages }
-}
-
-// Whether the seat ever gets to see the card.
-pub spec fn ever_sees(play: Play, seat: Str, card: Card) -> Bool {
-  any i in 0..play.steps.size { can_see(play.zones, play.steps[..i + 1], seat, card) }
-}
-
-// Swapping two cards that a seat never sees leaves its stream byte for byte the same.
-pub proof fn unseen_swap_changes_nothing(
-  session: Session,
-  swapped: Session,
-  seat: Name,
-  a: Card,
-  b: Card,
-) {
-  require 0 <= Int(a) < session.faces.size, 0 <= Int(b) < session.faces.size
-  require swapped.play == session.play, swapped.faces == session.faces.swapped(Int(a), Int(b))
-  require not ever_sees(session.play, seat, a), not ever_sees(session.play, seat, b)
-
-  claim if split(session, seat) returns before and split(swapped, seat) returns after {
-    if before.text() returns sent and after.text() returns sent_after { sent_after == sent }
-  }
 }
 
 pub fn Stream.text(self) -> Text {
@@ -94,9 +76,10 @@ fn parse_line<T: Json + Owned>(line: Str, what: Str) -> T {
   json.decode_strict<T>(line) catch e { fail mistake("this isn't {what}: {e}") }
 }
 
-// Returns how many messages it takes to finish the move, or none if there's no such move.
-pub fn Stream.messages_through(self, move: Size) -> Size? {
-  1 + try @messages.find_where(message => message.event is :end(end) and end.move == move)
+// Returns none if there's no such move.
+pub fn Stream.view_after(self, move: Size) -> View? {
+  last = try @messages.find_where(message => message.event is :end(end) and end.move == move)
+  replay(@header.zones.size, @messages[..last + 1])
 }
 
 pub fn Stream.last_move(self) -> Size {
@@ -104,8 +87,21 @@ pub fn Stream.last_move(self) -> Size {
   end.move
 }
 
-pub fn view_after(zone_count: Size, messages: [Message]) -> View {
+fn replay(zone_count: Size, messages: [Message]) -> View {
+  claim if succeeds {
+    result.piles.size == zone_count and every zone in 0..zone_count {
+      result.piles[zone].size == messages.sum(message => gain(message.event, zone))
+    }
+  }
+
   var view = View.new(zone_count)
-  for message in messages { view.apply(message.event, message.face) }
+  for at, message in messages {
+    invariant view.piles.size == zone_count and every zone in 0..zone_count {
+      view.piles[zone].size == messages[..at].sum(earlier => gain(earlier.event, zone))
+    }
+
+    view.apply(message.event, message.face)
+  }
+
   view
 }

@@ -1,6 +1,6 @@
 // The table as one seat knows it, rebuilt from that seat's stream and nothing else. A stream may be
 // damaged, so each message is checked.
-import ./events { Event, Handle }
+import ./events { Event, Handle, gain }
 import ./lines { mistake }
 import ./play { Name }
 import ./words { written }
@@ -20,6 +20,13 @@ pub fn View.new(zone_count: Size) -> View {
 
 // If this fails, the view is of no further use.
 pub fn View.apply(edit self, event: Event, face: Name?) {
+  claim @piles.size == old @piles.size
+  claim if succeeds {
+    every zone in 0..@piles.size {
+      @piles[zone].size == (old @piles)[zone].size + gain(event, zone)
+    }
+  }
+
   if face is not none and event is :reorder(_) | :shuffle(_) | :end(_) {
     fail mistake("there's a face, but no card for it")
   }
