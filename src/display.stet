@@ -25,15 +25,15 @@ pub fn seat_view(header: Header, view: View, move: Size) -> Text {
 }
 
 // Three or more unknown cards whose handles count up share one label, as in "#4-#9".
-fn card_labels(pile: [ViewCard]) -> List<Text> {
+pub fn card_labels(pile: [ViewCard]) -> List<Text> {
   var labels = List<Text>(), at = 0
   while at < pile.size {
     run = unknown_run(pile[at..])
     if run >= 3 {
-      labels.push("{label(pile[at])}-{label(pile[at + run - 1])}")
+      labels.push("{card_label(pile[at])}-{card_label(pile[at + run - 1])}")
       at += run
     } else {
-      labels.push(label(pile[at]))
+      labels.push(card_label(pile[at]))
       at += 1
     }
   }
@@ -49,7 +49,7 @@ fn unknown_run(cards: [ViewCard]) -> Size {
   cards.size
 }
 
-fn label(card: ViewCard) -> Text {
+pub fn card_label(card: ViewCard) -> Text {
   if card.face is some(face) {
     "#{Int(card.handle)} {written(face)}"
   } else {

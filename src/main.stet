@@ -5,6 +5,7 @@ import system
 import ./display
 import ./lines { BadInput }
 import ./record
+import ./story
 import ./stream { Stream }
 
 // Splits the record of a card game into what each seat could see.
@@ -12,6 +13,7 @@ type Command =
   // write each seat's stream to FOLDER/SEAT.jsonl
   | encode(record: cli.FileOrDash, folder: cli.File)
   | decode(stream: cli.FileOrDash, When)  // print a seat's view of the table
+  | log(stream: cli.FileOrDash)           // retell a seat's stream, move by move
   | table(record: cli.FileOrDash, When)   // print the true table
 
 data When {
@@ -42,6 +44,7 @@ fn run(command: Command) {
   match command {
     :encode(file, folder) => encode(file, folder.path())
     :decode(file, when) => print(seat_view(load(file, stream.parse), when))
+    :log(file) => print(seat_story(load(file, stream.parse)))
     :table(file, when) => print(true_table(load(file, record.parse), when))
   }
 }
@@ -71,6 +74,10 @@ fn seat_view(received: Stream, when: When) -> Text {
   found = received.view_after(move) catch _ { panic("a stream is checked as it's read") }
   view = found else fail no_such_move(move, received.last_move())
   display.seat_view(received.header, view, move)
+}
+
+fn seat_story(received: Stream) -> Text {
+  story.tell(received) catch _ { panic("a stream is checked as it's read") }
 }
 
 fn true_table(session: record.Session, when: When) -> Text {

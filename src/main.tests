@@ -118,6 +118,26 @@ test "decode refuses a move that isn't there, and damage anywhere in the stream"
   })
 }
 
+test "log retells a stream" with scenarios {
+  with_tool(() => {
+    expect run_command("encode game out") == CommandResult {}
+    expect run_command("log -", input: read_file("out/ann.jsonl") else "") == printed("""
+      What ann saw
+      0: deck starts with #1-#10
+      1: deck is shuffled, so #1-#10 become #11-#20 in some order
+      2: #11 Priest goes from deck to ann-hand
+      3: #12 goes from deck to bob-hand
+      4: #13 goes from deck to cy-hand
+      5: #14 King goes from deck to ann-hand
+      6: #11 Priest goes from ann-hand to discard
+      7: #12 Baron in bob-hand is shown to ann
+      8: #15 goes from deck to bob-hand
+      9: bob-hand is shuffled, so #15, #12 Baron become #21, #22 in some order
+      10: #22 goes from bob-hand to deck at @6
+      """)
+  })
+}
+
 test "a reader that goes away ends the tool with 141" with scenarios {
   with_tool(() => {
     process = start_command("table game")

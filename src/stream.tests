@@ -48,6 +48,10 @@ fn damage(from: Str, to: Str) -> Text {
 test "a message that doesn't fit the view is refused" {
   expect damage(`"card":2,"zone":0`, `"card":1,"zone":0`) == "3: the next new handle should be #2"
   expect damage(`"card":2,"zone":0`, `"card":2,"zone":2`) == "3: there's no zone 2"
+  expect damage(`"end","move":0`, `"shuffle","zone":0,"first":3`)
+    == "4: the setup can only add cards"
+  expect damage(`"shuffle","zone":0,"first"`, `"add","zone":0,"card"`)
+    == "5: a card can't be added after the setup"
   expect damage(`"first":3`, `"first":1`) == "5: the next new handle should be #3"
   expect damage(`"move":1}`, `"move":2}`) == "6: expected the end of move 1"
   expect damage(`"move":1}`, `"move":1},"face":"Ace"`) == "6: there's a face, but no card for it"

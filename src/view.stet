@@ -31,8 +31,11 @@ pub fn View.apply(edit self, event: Event, face: Name?) {
     fail mistake("there's a face, but no card for it")
   }
 
+  if @move == 0 and event is not :add(_) | :end(_) { fail mistake("the setup can only add cards") }
+
   match event {
     :add(add) => {
+      if @move > 0 { fail mistake("a card can't be added after the setup") }
       @check_zone(add.zone)
       @use_handles(add.card, 1)
       @piles[add.zone].push(ViewCard { handle: add.card, face })
@@ -79,7 +82,7 @@ fn View.use_handles(edit self, first: Handle, count: Size) {
   @next_handle += count
 }
 
-fn View.depth_of(self, handle: Handle, zone: Size) -> Size {
+pub fn View.depth_of(self, handle: Handle, zone: Size) -> Size {
   @check_zone(zone)
   @piles[zone].find_where(card => card.handle == handle)
     else fail mistake("#{Int(handle)} isn't in zone {zone}")
