@@ -1,0 +1,40 @@
+#!/bin/sh
+# Runs a session far longer than a real one through each command of the built program, $PROGRAM:
+# 6 seats, 1,000 cards and 100,000 moves.
+set -eu
+
+awk 'BEGIN {
+  print "seats s0 s1 s2 s3 s4 s5"
+  print "zone deck"
+  print "zone discard seen by all"
+  for (seat = 0; seat < 6; seat++) print "zone hand" seat " seen by s" seat
+  for (card = 0; card < 1000; card++) print "cards deck card" card
+  for (turn = 0; turn < 20000; turn++) {
+    hand = "hand" turn % 6
+    print "draw 3 from deck to " hand
+    print "reveal top in " hand " to s" (turn + 1) % 6
+    print "shuffle " (turn % 20 == 0 ? "deck" : hand)
+    print "move bottom " (turn < 60 ? 2 : 3) " from " hand " to discard"
+    print "move " (turn % 100 == 50 ? "all" : "top") " from discard to deck at bottom"
+  }
+}' > game
+
+"$PROGRAM" encode game streams
+
+# Prints each zone's name and count.
+counts() {
+  "$PROGRAM" "$@" > shown
+  awk 'NR > 1 { print $1, $2 }' shown
+}
+
+for move in 54321 100000; do
+  counts table game --after $move > expected
+  test "$(awk '{ total += $2 } END { print total }' expected)" = 1000
+  for seat in s0 s5; do
+    counts decode streams/$seat.jsonl --after $move > decoded
+    diff expected decoded
+  done
+done
+
+"$PROGRAM" log streams/s3.jsonl > story
+tail -n 1 story | grep -q '^100000: '
