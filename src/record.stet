@@ -88,7 +88,7 @@ fn read_new_seats(edit words: Words) -> List<Name> {
   seats = words.names("a seat")
   var keys = Set<Text>()
   for seat in seats {
-    if not seat.char_list().all(c => unicode.is_letter(c) or c.is_digit() or c is '-' | '_') {
+    if not seat.bytes.all(suits_file_name) {
       fail mistake("the seat {written(seat)} may only have letters, digits, - and _ in its name")
     }
 
@@ -98,6 +98,11 @@ fn read_new_seats(edit words: Words) -> List<Name> {
   }
 
   seats
+}
+
+// Any character outside ASCII will do, since many scripts need marks as well as letters.
+fn suits_file_name(byte: u8) -> Bool {
+  byte >= 0x80 or byte.is_letter() or byte.is_digit() or byte is '-' | '_'
 }
 
 // zone ZONE [seen by SEATS]

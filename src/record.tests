@@ -41,7 +41,7 @@ test "a record begins with its seats" {
 }
 
 test "each seat can have a file of its own" {
-  expect parse("seats Zoë player_2 north-east").play.seats.size == 3
+  expect parse("seats Zoë player_2 north-east अनिल").play.seats.size == 4
   expect parse("seats ann Ann") fails BadInput { message: "there's already a seat named Ann", .. }
   expect parse("seats ../ann") fails BadInput {
     message: "the seat ../ann may only have letters, digits, - and _ in its name",
