@@ -1,5 +1,7 @@
 // These tests run the real main on a simulated machine.
-import server/scenarios { CommandResult, read_file, run_command, start_command, write_file }
+import server/scenarios {
+  CommandResult, check_all_or_nothing, read_file, run_command, start_command, write_file,
+}
 
 const example: [u8] = embed "../examples/courtiers.txt"
 
@@ -74,6 +76,15 @@ test "encode doesn't replace its record, and reports a folder that it can't writ
     expect read_file("ann.jsonl") is none
     expect run_command("encode - game", input: example)
       == refused(3, `not every stream was written: "game": it isn't a folder`)
+  })
+}
+
+test "whatever fails while it's saved, a stream is the old one or the new one" with scenarios {
+  with_tool(() => {
+    setup = "seats ann\nzone deck\ncards deck A B"
+    expect run_command("encode - out", input: setup) == CommandResult {}
+    write_file("longer", "{setup}\nreveal top in deck to ann")
+    check_all_or_nothing("encode longer out", reads: ["decode out/ann.jsonl"])
   })
 }
 
