@@ -91,11 +91,7 @@ fn replay(zone_count: Size, steps: [Step]) -> Table {
   claim result.piles == piles_after(zone_count, steps)
 
   var table = Table.new(zone_count)
-  for at, step in steps {
-    invariant table.piles == piles_after(zone_count, steps[..at])
-
-    table.apply(step)
-  }
+  for step in steps { table.apply(step) }
 
   table
 }

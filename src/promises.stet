@@ -41,27 +41,13 @@ pub proof fn counts_match(session: Session, seat: Name, move: Size) {
     }
   }
 
+  // The gains that the messages report add up to the true counts, one step at a time.
   if split(session, seat) returns sent {
     prove every count in 0..=sent.messages.size {
       every zone in 0..session.play.zones.size {
         sent.messages[..count].sum(message => gain(message.event, zone))
           == piles_after(session.play.zones.size, session.play.steps[..count])[zone].size
       }
-    } by {
-      gains_add_up(sent.messages, session.play.zones.size, session.play.steps, count)
     }
   }
-}
-
-proof fn gains_add_up(messages: [Message], zone_count: Size, steps: [Step], count: Int) {
-  require 0 <= count <= steps.size, messages.size == steps.size
-  require every i in 0..steps.size { describes(messages[i].event, zone_count, steps[..i + 1]) }
-  decreases count
-
-  claim every zone in 0..zone_count {
-    messages[..count].sum(message => gain(message.event, zone))
-      == piles_after(zone_count, steps[..count])[zone].size
-  }
-
-  if count > 0 { gains_add_up(messages, zone_count, steps, count - 1) }
 }

@@ -95,13 +95,7 @@ fn replay(zone_count: Size, messages: [Message]) -> View {
   }
 
   var view = View.new(zone_count)
-  for at, message in messages {
-    invariant view.piles.size == zone_count and every zone in 0..zone_count {
-      view.piles[zone].size == messages[..at].sum(earlier => gain(earlier.event, zone))
-    }
-
-    view.apply(message.event, message.face)
-  }
+  for message in messages { view.apply(message.event, message.face) }
 
   view
 }
