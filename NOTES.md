@@ -20,3 +20,20 @@
 4. I can't follow a card through a shuffle of a zone that I can't see.
 5. My view never shows a wrong face, and never forgets one that I could have followed.
 6. A record with a mistake in it changes none of my streams.
+
+## Other rules
+- A seat's name may only have letters, digits, `-`, `_` and characters outside ASCII, and two seats
+  can't differ only in case, since each names a file.
+- No name can be empty, or hold a double quote or a control character. Commas separate words as spaces
+  do, and `#` starts a comment only at the start of a word.
+- The names of all zones, and who sees each, are in every stream. Comments and the seed are in none.
+- The seed is 0 unless it's given, so a record always gives the same streams. If there are several
+  `seed` lines, the last counts.
+- A line that finds no cards, such as `move all` from an empty zone, still counts as a move.
+- Adding moves to a record only adds lines to its streams. So a stream that's cut off right after a
+  move reads as a shorter session, and one that's cut off anywhere else is refused.
+- A stream has no checksum, so an edit that leaves it consistent isn't noticed.
+- `encode` creates its folder, replaces the seats' streams one whole file at a time, and leaves other
+  files alone. If it fails partway, some seats may still have their old streams. It refuses to
+  replace the file that it was given as RECORD.
+- A reader that closes the output pipe ends the command with 141.
