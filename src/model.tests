@@ -16,16 +16,28 @@ table Area | viewers: List<Seat> {
 
 // Numbers are reduced to fit the table, so that nearly every action can be played.
 type Action =
-  | move(from: Area, depth: u8, to: Area, new_depth: u8, is_by_face: Bool)
+  | move(cards: Choice, from: Area, to: Area, landing: Landing)
   | draw(from: Area, count: u8, to: Area)
-  | show(area: Area, depth: u8, to: Seat)
-  | shuffle(area: Area, seed: u8)
+  | show(cards: Choice, area: Area, to: Audience)
+  | shuffle(area: Area, seed: u8)              // The record gives the whole outcome.
+  | open_shuffle(area: Area, on_top: Choice?)  // The record leaves the rest to its seed.
+
+type Choice = every_card | top(u8) | bottom(u8) | listed(Picks)
+type Picks = List<Pick> where 1 <= it.size <= 4
+data Pick { depth: u8, is_by_face: Bool }
+
+type Landing = unsaid | top | bottom | position(u8)
+
+type Audience = everyone | only(Seats)
+type Seats = List<Seat> where 1 <= it.size <= 3
+
+data Game { seed: u8, actions: List<Action> }
 
 // `knows` has the seats that could point at this card and name it, and `seen_by` those that ever
 // saw it.
 data ModelCard { id: Int, face: Text, knows: Set<Seat> = Set(), seen_by: Set<Seat> = Set() }
 
-data Model { piles: List<List<ModelCard>>, record: Text }
+data Model { piles: List<List<ModelCard>>, rng: random.Rng, record: Text }
 
 const dealt: List<Area> = [:deck, :deck, :deck, :deck, :deck, :aside, :aside, :ann_hand, :bob_hand]
 const distinct_faces: List<Text> = ["FA", "FB", "FC", "FD", "FE", "FF", "FG", "FH", "FI"]
@@ -36,8 +48,13 @@ fn ModelCard.show(edit self, seat: Seat) {
   @seen_by.add(seat)
 }
 
-fn Model.new(faces: [Text]) -> Model {
-  var model = Model { piles: Area.all.map(_ => List<ModelCard>()), record: "seats ann bob cy\n" }
+fn Model.new(faces: [Text], seed: u8) -> Model {
+  var model = Model {
+    piles: Area.all.map(_ => List<ModelCard>()),
+    rng: random.new(seed),
+    record: "seats ann bob cy\nseed {seed}\n",
+  }
+
   for area in Area.all {
     viewers = area.viewers.map(seat => seat.name).join(" ")
     model.record.add(
@@ -62,18 +79,58 @@ fn Model.look_around(edit self) {
   }
 }
 
+// Returns the chosen cards and the record's words for them, or none if there's no card to list.
+fn choose(pile: [ModelCard], choice: Choice) -> (List<ModelCard>, Text)? {
+  match choice {
+    :every_card => (pile, "all")
+    :top(n) => run_of("top", pile.first_items(n % (pile.size + 1)))
+    :bottom(n) => run_of("bottom", pile.last_items(n % (pile.size + 1)))
+    :listed(_) if pile.is_empty() => none
+    :listed(picks) => {
+      var left = copy pile, chosen = List<ModelCard>(), names = List<Text>()
+      for pick in picks.first_items(pile.size) {
+        at = pick.depth % left.size
+        is_first_copy = not left[..at].any(other => other.face == left[at].face)
+        card = left.remove(at)
+        names.push(
+          if pick.is_by_face and is_first_copy { card.face } else { "@{depth_of(card, pile) + 1}" }
+        )
+        chosen.push(card)
+      }
+
+      (chosen, names.join(" "))
+    }
+  }
+}
+
+fn run_of(end: Str, cards: [ModelCard]) -> (List<ModelCard>, Text) {
+  (cards, if cards.size == 1 { "{end}" } else { "{end} {cards.size}" })
+}
+
+fn depth_of(card: ModelCard, pile: [ModelCard]) -> Size {
+  pile.find_where(other => other.id == card.id) else panic("the card is in the pile")
+}
+
 // Returns false if the action needs a card from an empty zone.
 fn Model.play(edit self, action: Action) -> Bool {
   match action {
-    :move(from, depth, to, new_depth, is_by_face) => {
-      if @piles[Int(from)].is_empty() { return false }
-      at = depth % @piles[Int(from)].size
-      is_first_copy = not @piles[Int(from)][..at].any(c => c.face == @piles[Int(from)][at].face)
-      card = @piles[Int(from)].remove(at)
-      new_at = new_depth % (@piles[Int(to)].size + 1)
-      name = if is_by_face and is_first_copy { card.face } else { "@{at + 1}" }
-      @record.add("move {name} from {from.name} to {to.name} at @{new_at + 1}\n")
-      @piles[Int(to)].insert(new_at, card)
+    :move(choice, from, to, landing) => {
+      some((cards, words)) = choose(@piles[Int(from)], choice) else return false
+      positions = max(@piles[Int(to)].size + if from == to { 0 } else { 1 }, 1)
+      depth = if landing is :position(n) { n % positions } else { 0 }
+      ending = match landing {
+        :unsaid => ""
+        :top => " at top"
+        :bottom => " at bottom"
+        :position(_) => " at @{depth + 1}"
+      }
+
+      @record.add("move {words} from {from.name} to {to.name}{ending}\n")
+      for card in cards {
+        @piles[Int(from)].retain(other => other.id != card.id)
+        edit target = @piles[Int(to)]
+        target.insert(if landing is :bottom { target.size } else { depth }, card)
+      }
     }
     :draw(from, count, to) => {
       drawn = count % (@piles[Int(from)].size + 1)
@@ -82,21 +139,30 @@ fn Model.play(edit self, action: Action) -> Bool {
       @piles[Int(from)].remove_range(0, drawn)
       @piles[Int(to)] = packet + @piles[Int(to)]
     }
-    :show(area, depth, to) => {
-      if @piles[Int(area)].is_empty() { return false }
-      at = depth % @piles[Int(area)].size
-      @record.add("reveal @{at + 1} in {area.name} to {to.name}\n")
-      @piles[Int(area)][at].show(to)
+    :show(choice, area, audience) => {
+      some((cards, words)) = choose(@piles[Int(area)], choice) else return false
+      names = if audience is :only(seats) { seats.map(seat => seat.name).join(", ") } else { "all" }
+      @record.add("reveal {words} in {area.name} to {names}\n")
+      for card in cards {
+        depth = depth_of(card, @piles[Int(area)])
+        for seat in Seat.all {
+          if audience.has(seat) { @piles[Int(area)][depth].show(seat) }
+        }
+      }
     }
     :shuffle(area, seed) => {
       var order = List.filled_by(@piles[Int(area)].size, at => at), rng = random.new(seed)
       rng.shuffle(edit order)
       outcome = if order.is_empty() { "all" } else { order.map(at => "@{at + 1}").join(" ") }
       @record.add("shuffle {area.name} to {outcome}\n")
-      @piles[Int(area)] = order.map(at => @piles[Int(area)][at])
-      if order.size > 1 {
-        for edit card in @piles[Int(area)] { card.knows = Set() }
-      }
+      @end_shuffle(area, order.map(at => @piles[Int(area)][at]))
+    }
+    :open_shuffle(area, on_top) => {
+      some((named, words)) = choose(@piles[Int(area)], on_top else :top(0)) else return false
+      @record.add("shuffle {area.name}{if on_top is none { "" } else { " to {words}" }}\n")
+      var rest = @piles[Int(area)].filter(card => not named.any(other => other.id == card.id))
+      @rng.shuffle(edit rest)
+      @end_shuffle(area, named + rest)
     }
   }
 
@@ -104,19 +170,34 @@ fn Model.play(edit self, action: Action) -> Bool {
   true
 }
 
+fn Audience.has(self, seat: Seat) -> Bool {
+  if self is :only(seats) { seats.has(seat) } else { true }
+}
+
+fn Model.end_shuffle(edit self, area: Area, take pile: List<ModelCard>) {
+  @piles[Int(area)] = pile
+  if @piles[Int(area)].size > 1 {
+    for edit card in @piles[Int(area)] { card.knows = Set() }
+  }
+}
+
 // Returns the model at the start, and after each move.
-fn history(faces: [Text], actions: [Action]) -> List<Model> {
-  var model = Model.new(faces), models: List<Model> = [model]
-  for action in actions {
+fn history(faces: [Text], game: Game) -> List<Model> {
+  var model = Model.new(faces, game.seed), models: List<Model> = [model]
+  for action in game.actions {
     if model.play(action) { models.push(model) }
   }
 
   models
 }
 
-fn final_model(faces: [Text], actions: [Action]) -> Model {
-  history(faces, actions).last() else panic("there's always a start")
+fn final_model(faces: [Text], game: Game) -> Model {
+  var model = Model.new(faces, game.seed)
+  for action in game.actions { _ = model.play(action) }
+  model
 }
+
+fn Game.followed_by(self, more: [Action]) -> Game { Game { ..self, actions: @actions + more } }
 
 fn Model.stream(self, seat: Seat) -> Text { stream.split(record.parse(@record), seat.name).text() }
 
@@ -124,12 +205,22 @@ fn Model.unseen_cards(self, seat: Seat) -> List<ModelCard> {
   @piles.flatten().filter(card => not card.seen_by.has(seat))
 }
 
+test "after each move, the true table has the model's cards" (game: Game, has_copies: Bool) {
+  models = history(if has_copies { repeated_faces } else { distinct_faces }, game)
+  play = record.parse(models[models.size - 1].record).play
+  for move, model in models {
+    table = play.table_after(move) else panic("the record has every move")
+    expect table.piles.map(pile => pile.map(card => Int(card)))
+      == model.piles.map(pile => pile.map(card => card.id))
+  }
+}
+
 test "after each move, a view has every card, and just the faces that its seat could follow" (
-  actions: List<Action>,
+  game: Game,
   seat: Seat,
   has_copies: Bool,
 ) {
-  models = history(if has_copies { repeated_faces } else { distinct_faces }, actions)
+  models = history(if has_copies { repeated_faces } else { distinct_faces }, game)
   received = stream.parse(models[models.size - 1].stream(seat))
   expect received.last_move() == models.size - 1
   for move, model in models {
@@ -143,47 +234,47 @@ test "after each move, a view has every card, and just the faces that its seat c
   }
 }
 
-test "a stream's text has a face only if its seat saw that card" (
-  actions: List<Action>,
-  seat: Seat,
-) {
-  model = final_model(distinct_faces, actions)
+test "a stream's text has a face only if its seat saw that card" (game: Game, seat: Seat) {
+  model = final_model(distinct_faces, game)
   text = model.stream(seat)
   for card in model.piles.flatten() { expect text.contains(card.face) == card.seen_by.has(seat) }
 }
 
 test "swapping two cards that a seat never sees leaves its stream the same" (
-  actions: List<Action>,
+  game: Game,
   seat: Seat,
   has_copies: Bool,
 ) {
   faces = if has_copies { repeated_faces } else { distinct_faces }
-  model = final_model(faces, actions)
+  model = final_model(faces, game)
   text = model.stream(seat)
   unseen = model.unseen_cards(seat)
   for at, first in unseen {
     for second in unseen[..at] {
       var swapped = copy faces
       swapped.swap(first.id, second.id)
-      expect final_model(swapped, actions).stream(seat) == text
+      expect final_model(swapped, game).stream(seat) == text
     }
   }
 }
 
 test "the outcome of a hidden shuffle isn't in a stream until a card is shown" (
-  before: List<Action>,
+  before: Game,
   after: List<Action>,
   seeds: (u8, u8),
 ) {
   // Bob never sees a card after this shuffle, since the moves that would show him one are left out.
   hidden = after.filter(
-    action => action is not :move(_, _, :discard, _, _) | :draw(_, _, :discard) | :show(_, _, :bob)
+    action => action is not :move(_, _, :discard, _) | :draw(_, _, :discard)
+      and not (action is :show(_, _, audience) and audience.has(:bob))
   )
-  expect final_model(distinct_faces, before + [:shuffle(:deck, seeds.0)] + hidden).stream(:bob)
-    == final_model(distinct_faces, before + [:shuffle(:deck, seeds.1)] + hidden).stream(:bob)
+  expect final_model(distinct_faces, before.followed_by([:shuffle(:deck, seeds.0)] + hidden))
+      .stream(:bob)
+    == final_model(distinct_faces, before.followed_by([:shuffle(:deck, seeds.1)] + hidden))
+      .stream(:bob)
 }
 
-test "later moves only add to a stream" (before: List<Action>, after: List<Action>, seat: Seat) {
+test "later moves only add to a stream" (before: Game, after: List<Action>, seat: Seat) {
   so_far = final_model(distinct_faces, before).stream(seat)
-  expect final_model(distinct_faces, before + after).stream(seat).starts_with(so_far)
+  expect final_model(distinct_faces, before.followed_by(after)).stream(seat).starts_with(so_far)
 }
