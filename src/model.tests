@@ -1,6 +1,7 @@
 // Plays generated sessions on a plain model of the spec, which writes its own record as it goes.
 // The real code gets only that record's text, and is judged by the text of its streams.
 import random
+import ./events { Event }
 import ./record
 import ./stream
 
@@ -34,8 +35,14 @@ type Seats = List<Seat> where 1 <= it.size <= 3
 data Game { seed: u8, actions: List<Action> }
 
 // `knows` has the seats that could point at this card and name it, and `seen_by` those that ever
-// saw it.
-data ModelCard { id: Int, face: Text, knows: Set<Seat> = Set(), seen_by: Set<Seat> = Set() }
+// saw it. `lost_by` has a seat once for each shuffle in which that seat lost track of it.
+data ModelCard {
+  id: Int,
+  face: Text,
+  knows: Set<Seat> = Set(),
+  seen_by: Set<Seat> = Set(),
+  lost_by: List<Seat> = [],
+}
 
 data Model { piles: List<List<ModelCard>>, rng: random.Rng, record: Text }
 
@@ -177,7 +184,10 @@ fn Audience.has(self, seat: Seat) -> Bool {
 fn Model.end_shuffle(edit self, area: Area, take pile: List<ModelCard>) {
   @piles[Int(area)] = pile
   if @piles[Int(area)].size > 1 {
-    for edit card in @piles[Int(area)] { card.knows = Set() }
+    for edit card in @piles[Int(area)] {
+      card.knows = Set()
+      card.lost_by.extend(Seat.all.filter(seat => not area.viewers.has(seat)))
+    }
   }
 }
 
@@ -200,6 +210,15 @@ fn final_model(faces: [Text], game: Game) -> Model {
 fn Game.followed_by(self, more: [Action]) -> Game { Game { ..self, actions: @actions + more } }
 
 fn Model.stream(self, seat: Seat) -> Text { stream.split(record.parse(@record), seat.name).text() }
+
+fn Model.events(self, seat: Seat) -> List<Event> {
+  stream.parse(@stream(seat)).messages.map(message => message.event)
+}
+
+// The face that the seat knows at each place, or "?".
+fn Model.known_faces(self, seat: Seat) -> List<List<Text>> {
+  @piles.map(pile => pile.map(card => if card.knows.has(seat) { "{card.face}" } else { "?" }))
+}
 
 fn Model.unseen_cards(self, seat: Seat) -> List<ModelCard> {
   @piles.flatten().filter(card => not card.seen_by.has(seat))
@@ -226,11 +245,7 @@ test "after each move, a view has every card, and just the faces that its seat c
   for move, model in models {
     view = received.view_after(move) else panic("the stream has every move")
     expect view.piles.map(pile => pile.map(card => "{card.face else "?"}"))
-      == model.piles.map(pile => pile.map(card => if card.knows.has(seat) {
-        "{card.face}"
-      } else {
-        "?"
-      }))
+      == model.known_faces(seat)
   }
 }
 
@@ -272,6 +287,55 @@ test "the outcome of a hidden shuffle isn't in a stream until a card is shown" (
       .stream(:bob)
     == final_model(distinct_faces, before.followed_by([:shuffle(:deck, seeds.1)] + hidden))
       .stream(:bob)
+}
+
+test "for any seat and hidden zone, a shuffle's outcome shows only in the faces that are seen" (
+  before: Game,
+  after: List<Action>,
+  seeds: (u8, u8),
+  seat: Seat,
+  has_copies: Bool,
+) {
+  faces = if has_copies { repeated_faces } else { distinct_faces }
+  for area in Area.all.filter(area => not area.viewers.has(seat)) {
+    // The draw gives the shuffle some cards to mix.
+    start = before.followed_by([:draw(:deck, 3, area)])
+    one = history(faces, start.followed_by([:shuffle(area, seeds.0)] + after))
+    other = history(faces, start.followed_by([:shuffle(area, seeds.1)] + after))
+    expect one.size == other.size
+    expect one[one.size - 1].events(seat) == other[one.size - 1].events(seat)
+
+    // Until the seat is shown a different face, even the bytes are the same.
+    var move = 0
+    while move + 1 < one.size
+        and one[move + 1].known_faces(seat) == other[move + 1].known_faces(seat) {
+      move += 1
+    }
+
+    expect one[move].stream(seat) == other[move].stream(seat)
+  }
+}
+
+test "a card keeps its handle until a hidden shuffle, and no handle is used again" (
+  game: Game,
+  seat: Seat,
+) {
+  models = history(distinct_faces, game)
+  received = stream.parse(models[models.size - 1].stream(seat))
+
+  // A trail is a card and the number of times that the seat has lost track of it.
+  var handles = Map<(Int, Int), Int>(), trails = Map<Int, (Int, Int)>()
+  for move, model in models {
+    view = received.view_after(move) else panic("the stream has every move")
+    for zone, pile in model.piles {
+      for depth, card in pile {
+        trail = (card.id, card.lost_by.count(other => other == seat))
+        handle = Int(view.piles[zone][depth].handle)
+        expect handles.get_or_insert(trail, handle) == handle
+        expect trails.get_or_insert(handle, trail) == trail
+      }
+    }
+  }
 }
 
 test "later moves only add to a stream" (before: Game, after: List<Action>, seat: Seat) {
