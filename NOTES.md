@@ -22,8 +22,8 @@
 6. A record with a mistake in it changes none of my streams.
 
 ## Other rules
-- A seat's name may only have letters, digits, `-`, `_` and characters outside ASCII, and two seats
-  can't differ only in case, since each names a file.
+- A seat's name may only have letters, digits, `-`, `_` and characters outside ASCII, up to 249
+  bytes, and two seats can't differ only in case, since each names a file.
 - No name can be empty, or hold a double quote or a control character. Commas separate words as spaces
   do, and `#` starts a comment only at the start of a word.
 - The names of all zones, and who sees each, are in every stream. Comments and the seed are in none.

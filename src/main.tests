@@ -69,6 +69,17 @@ test "a record with a mistake changes no stream" with scenarios {
   })
 }
 
+test "a seat's name that's too long for a file is a mistake, and changes no stream" with scenarios {
+  with_tool(() => {
+    longest = "b".repeat(249)
+    expect run_command("encode - out", input: "seats ann {longest}") == CommandResult {}
+    before = read_file("out/ann.jsonl")
+    expect run_command("encode - out", input: "seats ann {longest}b\nzone deck")
+      == refused(1, "standard input:1: a seat's name can't be longer than 249 bytes")
+    expect read_file("out/ann.jsonl") == before
+  })
+}
+
 test "encode doesn't replace its record, and reports a folder that it can't write" with scenarios {
   with_tool(() => {
     write_file("bob.jsonl", example)

@@ -6,6 +6,8 @@ import ./play { Card, Name, Place, Play, Step, Table, Zone }
 import ./selection { Selection }
 import ./words { Words, written }
 
+const max_seat_bytes = 249  // With ".jsonl", that's the 255 that a file's name may have.
+
 // `faces` is indexed by Card.
 pub data Session { play: Play, faces: List<Name> }
 
@@ -90,6 +92,10 @@ fn read_new_seats(edit words: Words) -> List<Name> {
   for seat in seats {
     if not seat.bytes.all(suits_file_name) {
       fail mistake("the seat {written(seat)} may only have letters, digits, - and _ in its name")
+    }
+
+    if seat.size > max_seat_bytes {
+      fail mistake("a seat's name can't be longer than {max_seat_bytes} bytes")
     }
 
     if not keys.add(unicode.name_key(seat)) {
