@@ -1,8 +1,8 @@
 // Reads the record of a session. README.md describes the format.
-import random
 import unicode
+import ./dealer { Dealer, Landing }
 import ./lines { BadInput, each_line, mistake }
-import ./play { Card, Name, Place, Play, Step, Table, Zone }
+import ./play { Card, Name, Play, Zone }
 import ./selection { Selection }
 import ./words { Words, written }
 
@@ -17,10 +17,7 @@ type Reader {
   seats: List<Name>,
   zones: List<Zone> = [],
   faces: List<Name> = [],
-  steps: List<Step> = [],
-  table: Table = Table.new(0),  // The table after `steps`.
-  move: Size = 0,               // The move that the latest steps belong to.
-  rng: random.Rng = random.new(0),
+  dealer: Dealer = Dealer.new(),
 }
 
 // The first word of a line, after the line that lists the seats.
@@ -45,9 +42,9 @@ pub fn parse(input: [u8]) -> Session {
     fail BadInput { line: none, message: "there's no 'seats' line" }
   }
 
-  reader.end_move()
-  Reader { seats, zones, faces, steps, .. } = take reader
-  Session { play: Play { seats, zones, steps }, faces }
+  reader.dealer.end_move()
+  Reader { seats, zones, faces, dealer } = take reader
+  Session { play: Play { seats, zones, steps: dealer.into_steps() }, faces }
 }
 
 fn Reader.read_line(edit self, edit words: Words) {
@@ -57,15 +54,15 @@ fn Reader.read_line(edit self, edit words: Words) {
   } else {
     verb = read_verb(edit words)
     if verb.is_move {
-      @end_move()
-    } else if @move > 0 {
+      @dealer.end_move()
+    } else if @dealer.move > 0 {
       fail mistake("'{verb.name}' has to come before the first move")
     }
 
     match verb {
       :zone => @read_zone(edit words)
       :cards => @read_cards(edit words)
-      :seed => @rng = random.new(words.number() else fail words.expected("a number"))
+      :seed => @dealer.set_seed(words.number() else fail words.expected("a number"))
       :draw => @read_move(selection.read_draw(edit words), edit words)
       :move => @read_move(selection.read(edit words), edit words)
       :reveal => @read_reveal(edit words)
@@ -125,14 +122,14 @@ fn Reader.read_zone(edit self, edit words: Words) {
   }
 
   @zones.push(Zone { name, seen_by })
-  @table.add_zone()
+  @dealer.add_zone()
 }
 
 // cards ZONE FACE...
 fn Reader.read_cards(edit self, edit words: Words) {
   zone = @read_zone_name(edit words)
   for face in words.names("a face") {
-    @take_step(:add(Card(@faces.size), zone))
+    @dealer.add_card(Card(@faces.size), zone)
     @faces.push(face)
   }
 }
@@ -144,26 +141,9 @@ fn Reader.read_move(edit self, chosen: Selection, edit words: Words) {
   words.keyword("to")
   target = @read_zone_name(edit words)
   landing = if words.eat("at") { read_landing(edit words) } else { Landing.position(1) }
-
-  // The cards are all chosen before any of them moves, and then go one at a time.
-  cards = @depths_of(chosen, source).map(depth => @table.piles[source][depth])
-  for card in cards {
-    depth = @table.piles[source].find(card) else panic("each card is chosen only once")
-    others = @table.piles[target].size - (if source == target { 1 } else { 0 })
-    new_depth = match landing {
-      :bottom => others
-      :position(n) if 1 <= n <= others + 1 => n - 1
-      :position(n) => fail mistake(
-        "a card can go at @1 to @{others + 1} in {written(@zones[target].name)}, but not at @{n}"
-      )
-    }
-
-    @take_step(:move(Place { zone: source, depth }, Place { zone: target, depth: new_depth }))
-  }
+  depths = @depths_of(chosen, source)
+  @dealer.move_cards(source, depths, target, written(@zones[target].name), landing)
 }
-
-// Where a card goes in its new zone. The top is position 1.
-type Landing = position(Int) | bottom
 
 fn read_landing(edit words: Words) -> Landing {
   if words.eat("top") { return :position(1) }
@@ -178,39 +158,23 @@ fn Reader.read_reveal(edit self, edit words: Words) {
   zone = @read_zone_name(edit words)
   words.keyword("to")
   seats = @read_seats(edit words)
-  for depth in @depths_of(chosen, zone) { @take_step(:reveal(Place { zone, depth }, seats)) }
+  @dealer.show_cards(zone, @depths_of(chosen, zone), seats)
 }
 
 // shuffle ZONE [to CARDS]
-//
-// The cards that are named end up on top, and the rest go below them at random. That order mustn't
-// depend on their faces, or swapping two hidden cards could change which other cards get drawn.
 fn Reader.read_shuffle(edit self, edit words: Words) {
   zone = @read_zone_name(edit words)
   named = if words.eat("to") { @depths_of(selection.read(edit words), zone) } else { List<Size>() }
-  is_named = Set.of(named)
-  var rest = @depths_of(:every_card, zone).filter(depth => not is_named.has(depth))
-  @rng.shuffle(edit rest)
-  @take_step(:shuffle(zone, named + rest))
+  @dealer.shuffle(zone, named)
 }
 
 fn Reader.depths_of(self, chosen: Selection, zone: Size) -> List<Size> {
-  pile = @table.piles[zone]
+  pile = @dealer.table.piles[zone]
   chosen.depths(
     written(@zones[zone].name),
     pile.size,
     (depth, face) => @faces[Int(pile[depth])] == face,
   )
-}
-
-fn Reader.end_move(edit self) {
-  @take_step(:end_move(@move))
-  @move += 1
-}
-
-fn Reader.take_step(edit self, take step: Step) {
-  @table.apply(step)
-  @steps.push(step)
 }
 
 // Reads `all` or some seats' names, and returns those seats in the order of the `seats` line.

@@ -1,3 +1,5 @@
+import ./play { Place }
+
 const setup = """
   seats ann bob
   zone deck
