@@ -1,6 +1,7 @@
 // Reads the record of a session. README.md describes the format.
 import unicode
 import ./dealer { Dealer, Landing }
+import ./legal { are_depths, cards_added, is_legal }
 import ./lines { BadInput, each_line, mistake }
 import ./play { Card, Name, Play, Zone }
 import ./selection { Selection }
@@ -9,7 +10,11 @@ import ./words { Words, written }
 const max_seat_bytes = 249  // With ".jsonl", that's the 255 that a file's name may have.
 
 // `faces` is indexed by Card.
-pub data Session { play: Play, faces: List<Name> }
+pub type Session { pub readonly play: Play, pub readonly faces: List<Name> }
+  // Every step could have happened, every card has a face, and the last move is complete.
+  claim is_legal(@play.zones.size, @play.steps)
+  claim @faces.size == cards_added(@play.steps)
+  claim @play.steps.last() is some(:end_move(_))
 
 pub fn Session.face(self, card: Card) -> Name { @faces[Int(card)] }
 
@@ -19,6 +24,7 @@ type Reader {
   faces: List<Name> = [],
   dealer: Dealer = Dealer.new(),
 }
+  claim @zones.size == @dealer.table.piles.size and @faces.size == cards_added(@dealer.steps)
 
 // The first word of a line, after the line that lists the seats.
 table Verb | is_move: Bool {
@@ -127,6 +133,8 @@ fn Reader.read_zone(edit self, edit words: Words) {
 
 // cards ZONE FACE...
 fn Reader.read_cards(edit self, edit words: Words) {
+  proved require @dealer.move == 0
+
   zone = @read_zone_name(edit words)
   for face in words.names("a face") {
     @dealer.add_card(Card(@faces.size), zone)
@@ -136,6 +144,8 @@ fn Reader.read_cards(edit self, edit words: Words) {
 
 // from ZONE to ZONE [at top | at bottom | at @N]
 fn Reader.read_move(edit self, chosen: Selection, edit words: Words) {
+  proved require @dealer.move > 0
+
   words.keyword("from")
   source = @read_zone_name(edit words)
   words.keyword("to")
@@ -153,6 +163,8 @@ fn read_landing(edit words: Words) -> Landing {
 
 // reveal CARDS in ZONE to SEATS
 fn Reader.read_reveal(edit self, edit words: Words) {
+  proved require @dealer.move > 0
+
   chosen = selection.read(edit words)
   words.keyword("in")
   zone = @read_zone_name(edit words)
@@ -163,12 +175,18 @@ fn Reader.read_reveal(edit self, edit words: Words) {
 
 // shuffle ZONE [to CARDS]
 fn Reader.read_shuffle(edit self, edit words: Words) {
+  proved require @dealer.move > 0
+
   zone = @read_zone_name(edit words)
   named = if words.eat("to") { @depths_of(selection.read(edit words), zone) } else { List<Size>() }
   @dealer.shuffle(zone, named)
 }
 
 fn Reader.depths_of(self, chosen: Selection, zone: Size) -> List<Size> {
+  claim if succeeds {
+    zone < @zones.size and are_depths(result, @dealer.table.piles[zone].size)
+  }
+
   pile = @dealer.table.piles[zone]
   chosen.depths(
     written(@zones[zone].name),

@@ -1,4 +1,5 @@
 // How a line of a record says which of a zone's cards it means.
+import ./legal { are_depths }
 import ./lines { mistake }
 import ./play { Name }
 import ./words { Words, written }
@@ -42,6 +43,8 @@ pub fn Selection.depths(
   size: Size,
   has_face: fn(Size, Str) -> Bool,
 ) -> List<Size> {
+  claim if succeeds { are_depths(result, size) }
+
   match self {
     :top(count) | :bottom(count) if count > size =>
       fail mistake("{zone} has {size.with_noun("card")}, which is fewer than {count}")
@@ -62,8 +65,13 @@ fn picked_depths(
   size: Size,
   has_face: fn(Size, Str) -> Bool,
 ) -> List<Size> {
+  claim if succeeds { are_depths(result, size) }
+
   var depths = List<Size>(), is_chosen = List.filled(size, false)
   for pick in picks {
+    invariant is_chosen.size == size and are_depths(depths, size)
+    invariant every depth in depths { is_chosen[depth] }
+
     depth = match pick {
       :position(n) if 1 <= n <= size => n - 1
       :position(n) => fail mistake("{zone} has {size.with_noun("card")}, so there's no @{n}")
