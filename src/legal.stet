@@ -1,5 +1,5 @@
 // Which steps could have happened at a real table. Every Session is proved to have only those.
-import ./play { Card, Place, Step, card_in, piles_after }
+import ./play { Card, Step, can_move, card_in, piles_after }
 
 pub spec fn is_legal(zone_count: Size, steps: [Step]) -> Bool {
   last = steps.last() else return true
@@ -22,13 +22,6 @@ pub spec fn can_come_next(zone_count: Size, earlier: [Step], step: Step) -> Bool
       and are_depths(order, order.size)
     :end_move(number) => number == move
   }
-}
-
-pub spec fn can_move<T: Exact>(piles: [List<T>], from: Place, to: Place) -> Bool {
-  from.zone < piles.size
-    and to.zone < piles.size
-    and from.depth < piles[from.zone].size
-    and to.depth <= piles[to.zone].size - (if from.zone == to.zone { 1 } else { 0 })
 }
 
 // Whether these are the depths of different cards, in a zone that holds `size`.

@@ -65,6 +65,13 @@ pub spec fn card_in(piles: [List<Card>], place: Place) -> Card? {
   if place.zone < piles.size { piles[place.zone].get(place.depth) } else { none }
 }
 
+pub spec fn can_move<T: Exact>(piles: [List<T>], from: Place, to: Place) -> Bool {
+  from.zone < piles.size
+    and to.zone < piles.size
+    and from.depth < piles[from.zone].size
+    and to.depth <= piles[to.zone].size - (if from.zone == to.zone { 1 } else { 0 })
+}
+
 pub fn Table.new(zone_count: Size) -> Table {
   claim result.piles == piles_after(zone_count, [])
 
@@ -78,6 +85,7 @@ pub fn Table.add_zone(edit self) { @piles.push([]) }
 // Panics if the step names a place that isn't there.
 pub fn Table.apply(edit self, step: Step) {
   claim @piles == stepped(old @piles, step)
+  claim if step is :move(from, to) { can_move(old @piles, from, to) }
 
   match step {
     :add(card, zone) => @piles[zone].push(card)

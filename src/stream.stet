@@ -4,7 +4,7 @@ import ./events { Event, describes, gain, watch }
 import ./lines { BadInput, each_line, mistake }
 import ./play { Card, Name, Zone }
 import ./record { Session }
-import ./sight { can_see, sightings }
+import ./sight { can_see, card_of, is_shown, sightings }
 import ./view { View }
 
 pub data Header { seat: Name, zones: List<Zone> }
@@ -21,14 +21,19 @@ pub fn split(session: Session, seat: Name) -> Stream {
   // The header has only the seat's name and the zones.
   claim result.header == Header { seat, zones: session.play.zones }
 
-  // A message has a face only if the seat can see a card with that face at that very step.
+  // Each step has a message, which has a face just when the step shows its card to the seat.
   claim result.messages.size == session.play.steps.size
   claim every i in 0..result.messages.size {
+    (result.messages[i].face is not none)
+      == is_shown(session.play.zones, session.play.steps[i], seat)
+  }
+
+  // A face belongs to the very card that its step is about, and the seat can see that card then.
+  claim every i in 0..result.messages.size {
     if result.messages[i].face is some(face) {
-      any card: Card {
-        can_see(session.play.zones, session.play.steps[..i + 1], seat, card)
-          and session.faces.get(Int(card)) == face
-      }
+      card_of(session.play.zones.size, session.play.steps[..i + 1]) is some(card)
+        and session.faces.get(Int(card)) == face
+        and can_see(session.play.zones, session.play.steps[..i + 1], seat, card)
     }
   }
 
