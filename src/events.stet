@@ -1,6 +1,7 @@
 // What a seat can watch of each step. This module never learns which card is which: it only follows
 // handles from place to place, as a player follows the backs of cards.
 import json { Json }
+import ./handles { Handles, handles_after, tells }
 import ./play { Name, Place, Step, Zone, move_item, piles_after, reordered, stepped, Card }
 
 // Stands for a card in one seat's stream, until a shuffle breaks its trail. Handles count up from 1
@@ -40,7 +41,7 @@ pub spec fn gain(event: Event, zone: Int) -> Int {
 }
 
 // A lone card has nothing to hide among, and cards that the seat can see don't hide at all.
-fn breaks_trail(zone: Zone, card_count: Size, seat: Str) -> Bool {
+fn breaks_trail(zone: Zone, card_count: Size, seat: Name) -> Bool {
   card_count >= 2 and not zone.is_seen_by(seat)
 }
 
@@ -50,6 +51,15 @@ type Trail { piles: List<List<Handle>>, next_handle: Int = 1 }
 spec fn Trail.has_counts_of(self, piles: [List<Card>]) -> Bool {
   @piles.size == piles.size
     and every zone in 0..piles.size { @piles[zone].size == piles[zone].size }
+}
+
+spec fn Trail.has(self, handles: Handles) -> Bool {
+  @next_handle == handles.next
+    and @piles.size == handles.piles.size
+    and every zone, pile in @piles {
+      pile.size == handles.piles[zone].size
+        and every depth, handle in pile { Int(handle) == handles.piles[zone][depth] }
+    }
 }
 
 // Whether the event changes each zone's count as the last of these steps does, and ends the same
@@ -63,14 +73,17 @@ pub spec fn describes(event: Event, zone_count: Size, steps: [Step]) -> Bool {
 }
 
 // Returns one event for each step.
-pub fn watch(zones: [Zone], steps: [Step], seat: Str) -> List<Event> {
+pub fn watch(zones: [Zone], steps: [Step], seat: Name) -> List<Event> {
   claim result.size == steps.size
   claim every i in 0..steps.size { describes(result[i], zones.size, steps[..i + 1]) }
+  claim every i in 0..steps.size { tells(result[i], zones, steps[..i + 1], seat) }
 
   var trail = Trail { piles: List.filled(zones.size, List<Handle>()) }, events = List<Event>()
   for at, step in steps {
     invariant events.size == at and trail.has_counts_of(piles_after(zones.size, steps[..at]))
     invariant every i in 0..at { describes(events[i], zones.size, steps[..i + 1]) }
+    invariant trail.has(handles_after(zones, steps[..at], seat))
+    invariant every i in 0..at { tells(events[i], zones, steps[..i + 1], seat) }
 
     events.push(trail.follow(zones, step, seat))
   }
@@ -78,7 +91,7 @@ pub fn watch(zones: [Zone], steps: [Step], seat: Str) -> List<Event> {
   events
 }
 
-fn Trail.follow(edit self, zones: [Zone], step: Step, seat: Str) -> Event {
+fn Trail.follow(edit self, zones: [Zone], step: Step, seat: Name) -> Event {
   match step {
     :add(_, zone) => {
       card = Handle(@next_handle)

@@ -10,7 +10,7 @@ const setup = """
   """
 
 // Returns what the seat watches of these moves, without their ends.
-fn watched(seat: Str, moves: Str) -> List<Event> {
+fn watched(seat: Name, moves: Str) -> List<Event> {
   play = record.parse("{setup}\n{moves}").play
   watch(play.zones, play.steps, seat)[5..].filter(event => event is not :end(_))
 }

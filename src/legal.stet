@@ -44,3 +44,13 @@ pub proof fn a_zone_can_be_added(zone_count: Size, more: Size, steps: [Step]) {
     a_zone_can_be_added(zone_count, more, steps[..steps.size - 1])
   }
 }
+
+pub proof fn each_start_is_legal(zone_count: Size, steps: [Step], count: Int) {
+  require is_legal(zone_count, steps), 0 <= count <= steps.size
+
+  claim is_legal(zone_count, steps[..count])
+
+  if count < steps.size {
+    each_start_is_legal(zone_count, steps[..steps.size - 1], count)
+  }
+}

@@ -46,12 +46,7 @@ pub spec fn stepped(piles: [List<Card>], step: Step) -> List<List<Card>> {
 
   match step {
     :add(card, zone) if zone < piles.size => piles.with_item_at(zone, piles[zone] + [card])
-    :move(from, to) if card_in(piles, from) is some(card) and to.zone < piles.size => {
-      others = piles.with_item_at(from.zone, piles[from.zone].without(from.depth))
-      target = others[to.zone]
-      if to.depth > target.size { return piles }
-      others.with_item_at(to.zone, target[..to.depth] + [card] + target[to.depth..])
-    }
+    :move(from, to) if can_move(piles, from, to) => moved(piles, from, to)
     :shuffle(zone, order)
       if zone < piles.size
         and order.size == piles[zone].size
@@ -70,6 +65,20 @@ pub spec fn can_move<T: Exact>(piles: [List<T>], from: Place, to: Place) -> Bool
     and to.zone < piles.size
     and from.depth < piles[from.zone].size
     and to.depth <= piles[to.zone].size - (if from.zone == to.zone { 1 } else { 0 })
+}
+
+pub spec fn moved<T: Exact>(piles: [List<T>], from: Place, to: Place) -> List<List<T>> {
+  require can_move(piles, from, to)
+  claim result.size == piles.size
+
+  item = piles[from.zone][from.depth]
+  others = piles.with_item_at(from.zone, piles[from.zone].without(from.depth))
+  target = others[to.zone]
+  others.with_item_at(to.zone, target[..to.depth] + [item] + target[to.depth..])
+}
+
+pub spec fn have_same_counts<T: Exact, U: Exact>(one: [List<T>], other: [List<U>]) -> Bool {
+  one.size == other.size and every zone in 0..one.size { one[zone].size == other[zone].size }
 }
 
 pub fn Table.new(zone_count: Size) -> Table {

@@ -1,8 +1,10 @@
 // The promises that compare two runs. The one about faces that weren't shown is on stream.split.
 import ./events { describes, gain }
-import ./play { Card, Name, Play, Step, piles_after }
+import ./handles { handles_after, handles_fit_the_table }
+import ./legal { each_start_is_legal, is_legal }
+import ./play { Card, Name, Play, Step, Zone, piles_after }
 import ./record { Session }
-import ./sight { can_see }
+import ./sight { can_see, card_of, is_shown }
 import ./stream { Message, split }
 
 // Whether the seat ever gets to see the card.
@@ -24,6 +26,89 @@ pub proof fn unseen_swap_changes_nothing(
 
   claim if split(session, seat) returns before and split(swapped, seat) returns after {
     if before.text() returns sent and after.text() returns sent_after { sent_after == sent }
+  }
+}
+
+// Whether the steps are the same, apart from the outcomes of shuffles in zones that the seat can't
+// see.
+spec fn differ_only_in_hidden_shuffles(
+  zones: [Zone],
+  one: [Step],
+  other: [Step],
+  seat: Name,
+) -> Bool {
+  one.size == other.size and every i in 0..one.size {
+    one[i] == other[i]
+      or (one[i] is :shuffle(zone, _)
+        and other[i] is :shuffle(other_zone, _)
+        and other_zone == zone
+        and zone < zones.size
+        and not zones[zone].seen_by.has(seat))
+  }
+}
+
+// The face of the card that step `at` adds, moves or reveals.
+spec fn face_at(session: Session, at: Int) -> Name? {
+  require 0 <= at < session.play.steps.size
+
+  session.faces.get(Int(try card_of(session.play.zones.size, session.play.steps[..at + 1])))
+}
+
+// A seat can't follow a card through a shuffle of a zone that it can't see. However those shuffles
+// fall, and whatever the faces are, it gets the same events with the same handles. If it's also
+// shown the same faces, its stream is byte for byte the same.
+pub proof fn hidden_shuffles_leave_no_trail(session: Session, other: Session, seat: Name) {
+  require other.play.zones == session.play.zones
+  require differ_only_in_hidden_shuffles(
+    session.play.zones, session.play.steps, other.play.steps, seat,
+  )
+
+  claim if split(session, seat) returns sent and split(other, seat) returns other_sent {
+    every i in 0..sent.messages.size { sent.messages[i].event == other_sent.messages[i].event }
+  }
+
+  claim if split(session, seat) returns sent
+      and split(other, seat) returns other_sent
+      and every i, step in session.play.steps {
+        if is_shown(session.play.zones, step, seat) { face_at(session, i) == face_at(other, i) }
+      } {
+    if sent.text() returns text and other_sent.text() returns other_text { text == other_text }
+  }
+
+  zones = session.play.zones
+  prove every count in 0..=session.play.steps.size {
+    handles_after(zones, session.play.steps[..count], seat)
+      == handles_after(zones, other.play.steps[..count], seat)
+  } by {
+    each_start_is_legal(zones.size, session.play.steps, count)
+    each_start_is_legal(zones.size, other.play.steps, count)
+    same_handles(zones, session.play.steps[..count], other.play.steps[..count], seat)
+  }
+
+  prove every i in 0..session.play.steps.size {
+    if session.play.steps[i] != other.play.steps[i] {
+      session.play.steps[i] is :shuffle(zone, _)
+        and handles_after(zones, session.play.steps[..i], seat).piles[zone].size > 1
+    }
+  } by {
+    each_start_is_legal(zones.size, session.play.steps, i + 1)
+    each_start_is_legal(zones.size, other.play.steps, i + 1)
+    same_handles(zones, session.play.steps[..i], other.play.steps[..i], seat)
+    handles_fit_the_table(zones, session.play.steps[..i], seat)
+    handles_fit_the_table(zones, other.play.steps[..i], seat)
+  }
+}
+
+proof fn same_handles(zones: [Zone], one: [Step], other: [Step], seat: Name) {
+  require is_legal(zones.size, one), is_legal(zones.size, other)
+  require differ_only_in_hidden_shuffles(zones, one, other, seat)
+
+  claim handles_after(zones, one, seat) == handles_after(zones, other, seat)
+
+  if one.size > 0 {
+    same_handles(zones, one[..one.size - 1], other[..one.size - 1], seat)
+    handles_fit_the_table(zones, one[..one.size - 1], seat)
+    handles_fit_the_table(zones, other[..one.size - 1], seat)
   }
 }
 

@@ -1,6 +1,7 @@
 // One seat's stream: a line of JSON for the header, and then one for each message.
 import json { Json }
 import ./events { Event, describes, gain, watch }
+import ./handles { tells }
 import ./lines { BadInput, each_line, mistake }
 import ./play { Card, Name, Zone }
 import ./record { Session }
@@ -39,6 +40,10 @@ pub fn split(session: Session, seat: Name) -> Stream {
 
   claim every i in 0..result.messages.size {
     describes(result.messages[i].event, session.play.zones.size, session.play.steps[..i + 1])
+  }
+
+  claim every i in 0..result.messages.size {
+    tells(result.messages[i].event, session.play.zones, session.play.steps[..i + 1], seat)
   }
 
   play = session.play
