@@ -1,6 +1,7 @@
 // The handles that a seat has for the cards, as the claims know them.
 import ./events { Event }
 import ./legal { is_legal }
+import ./piles { are_distinct, moving_keeps_distinct }
 import ./play { Name, Place, Step, Zone, can_move, have_same_counts, moved, piles_after }
 
 // The handle at each place of the table, and the next one that's unused.
@@ -86,4 +87,22 @@ pub proof fn handles_fit_the_table(zones: [Zone], steps: [Step], seat: Name) {
   claim have_same_counts(handles_after(zones, steps, seat).piles, piles_after(zones.size, steps))
 
   if steps.size > 0 { handles_fit_the_table(zones, steps[..steps.size - 1], seat) }
+}
+
+// No two cards share a handle, and the next one is higher than any on the table.
+pub proof fn handles_are_distinct(zones: [Zone], steps: [Step], seat: Name) {
+  require is_legal(zones.size, steps)
+
+  claim are_distinct(handles_after(zones, steps, seat).piles)
+  claim every pile in handles_after(zones, steps, seat).piles {
+    every handle in pile { handle < handles_after(zones, steps, seat).next }
+  }
+
+  last = steps.last() else return
+  earlier = steps[..steps.size - 1]
+  handles_are_distinct(zones, earlier, seat)
+  handles_fit_the_table(zones, earlier, seat)
+  if last is :move(from, to) {
+    moving_keeps_distinct(handles_after(zones, earlier, seat).piles, from, to)
+  }
 }

@@ -1,4 +1,5 @@
 // Which steps could have happened at a real table. Every Session is proved to have only those.
+import ./piles { are_distinct, moving_keeps_distinct }
 import ./play { Card, Step, can_move, card_in, piles_after }
 
 pub spec fn is_legal(zone_count: Size, steps: [Step]) -> Bool {
@@ -52,5 +53,22 @@ pub proof fn each_start_is_legal(zone_count: Size, steps: [Step], count: Int) {
 
   if count < steps.size {
     each_start_is_legal(zone_count, steps[..steps.size - 1], count)
+  }
+}
+
+// Every card on the table was added by the setup, and is in just one place.
+pub proof fn cards_are_distinct(zone_count: Size, steps: [Step]) {
+  require is_legal(zone_count, steps)
+
+  claim are_distinct(piles_after(zone_count, steps))
+  claim every pile in piles_after(zone_count, steps) {
+    every card in pile { 0 <= Int(card) < cards_added(steps) }
+  }
+
+  last = steps.last() else return
+  earlier = steps[..steps.size - 1]
+  cards_are_distinct(zone_count, earlier)
+  if last is :move(from, to) {
+    moving_keeps_distinct(piles_after(zone_count, earlier), from, to)
   }
 }
