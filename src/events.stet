@@ -2,7 +2,7 @@
 // handles from place to place, as a player follows the backs of cards.
 import json { Json }
 import ./handles { Handles, handles_after, tells }
-import ./play { Name, Place, Step, Zone, move_item, piles_after, reordered, stepped, Card }
+import ./play { Name, Place, Step, Zone, move_item, reordered }
 
 // Stands for a card in one seat's stream, until a shuffle breaks its trail. Handles count up from 1
 // and are never used again.
@@ -31,15 +31,6 @@ pub data Shuffle { zone: Size, first: Handle }
 
 pub data End { move: Size }
 
-// How many cards the event says that the zone gains, or loses if it's negative.
-pub spec fn gain(event: Event, zone: Int) -> Int {
-  match event {
-    :add(add) => if add.zone == zone { 1 } else { 0 }
-    :move(move) => (if move.to == zone { 1 } else { 0 }) - (if move.from == zone { 1 } else { 0 })
-    :reveal(_) | :reorder(_) | :shuffle(_) | :end(_) => 0
-  }
-}
-
 // A lone card has nothing to hide among, and cards that the seat can see don't hide at all.
 fn breaks_trail(zone: Zone, card_count: Size, seat: Name) -> Bool {
   card_count >= 2 and not zone.is_seen_by(seat)
@@ -47,11 +38,6 @@ fn breaks_trail(zone: Zone, card_count: Size, seat: Name) -> Bool {
 
 // The table as one seat follows it.
 type Trail { piles: List<List<Handle>>, next_handle: Int = 1 }
-
-spec fn Trail.has_counts_of(self, piles: [List<Card>]) -> Bool {
-  @piles.size == piles.size
-    and every zone in 0..piles.size { @piles[zone].size == piles[zone].size }
-}
 
 spec fn Trail.has(self, handles: Handles) -> Bool {
   @next_handle == handles.next
@@ -62,27 +48,14 @@ spec fn Trail.has(self, handles: Handles) -> Bool {
     }
 }
 
-// Whether the event changes each zone's count as the last of these steps does, and ends the same
-// move.
-pub spec fn describes(event: Event, zone_count: Size, steps: [Step]) -> Bool {
-  last = steps.last() else return false
-  before = piles_after(zone_count, steps[..steps.size - 1])
-  after = piles_after(zone_count, steps)
-  (every zone in 0..zone_count { after[zone].size == before[zone].size + gain(event, zone) })
-    and (if last is :end_move(move) { event == :end(End { move }) } else { event is not :end(_) })
-}
-
 // Returns one event for each step.
 pub fn watch(zones: [Zone], steps: [Step], seat: Name) -> List<Event> {
   claim result.size == steps.size
-  claim every i in 0..steps.size { describes(result[i], zones.size, steps[..i + 1]) }
   claim every i in 0..steps.size { tells(result[i], zones, steps[..i + 1], seat) }
 
   var trail = Trail { piles: List.filled(zones.size, List<Handle>()) }, events = List<Event>()
   for at, step in steps {
-    invariant events.size == at and trail.has_counts_of(piles_after(zones.size, steps[..at]))
-    invariant every i in 0..at { describes(events[i], zones.size, steps[..i + 1]) }
-    invariant trail.has(handles_after(zones, steps[..at], seat))
+    invariant events.size == at and trail.has(handles_after(zones, steps[..at], seat))
     invariant every i in 0..at { tells(events[i], zones, steps[..i + 1], seat) }
 
     events.push(trail.follow(zones, step, seat))

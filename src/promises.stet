@@ -1,6 +1,6 @@
 // The promises that compare two runs. The one about faces that weren't shown is on stream.split.
-import ./events { describes, gain }
 import ./handles { handles_after, handles_fit_the_table }
+import ./knowledge { has_right_faces }
 import ./legal { each_start_is_legal, is_legal }
 import ./play { Card, Name, Play, Step, Zone, piles_after }
 import ./record { Session }
@@ -112,27 +112,31 @@ proof fn same_handles(zones: [Zone], one: [Step], other: [Step], seat: Name) {
   }
 }
 
-// A stream has the same moves as its session, and after each one, every zone of the seat's view has
-// as many cards as it has on the true table.
+// The decoder accepts a seat's messages, and they have the same moves as the session. After each
+// move, every zone of the seat's view has as many cards as it has on the true table.
 pub proof fn counts_match(session: Session, seat: Name, move: Size) {
-  claim if split(session, seat) returns sent
-      and sent.view_after(move) returns decoded
-      and session.play.table_after(move) returns truth {
-    match (decoded, truth) {
+  claim if split(session, seat) returns sent and session.play.table_after(move) returns truth {
+    match (sent.view_after(move), truth) {
       (some(view), some(table)) => view.piles.size == table.piles.size
         and every zone in 0..table.piles.size { view.piles[zone].size == table.piles[zone].size }
       (none, none) => true
       else => false
     }
   }
+}
 
-  // The gains that the messages report add up to the true counts, one step at a time.
-  if split(session, seat) returns sent {
-    prove every count in 0..=sent.messages.size {
-      every zone in 0..session.play.zones.size {
-        sent.messages[..count].sum(message => gain(message.event, zone))
-          == piles_after(session.play.zones.size, session.play.steps[..count])[zone].size
-      }
-    }
+// After each move, a view has the true face of every card that its seat could have followed, in
+// that card's place, and has no other face.
+pub proof fn views_have_the_right_faces(session: Session, seat: Name, move: Size) {
+  claim if split(session, seat) returns sent
+      and session.play.steps.find(:end_move(move)) is some(last) {
+    sent.view_after(move) is some(view)
+      and has_right_faces(
+        view,
+        session.play.zones,
+        session.play.steps[..last + 1],
+        session.faces,
+        seat,
+      )
   }
 }

@@ -1,7 +1,7 @@
 // One seat's stream: a line of JSON for the header, and then one for each message.
 import json { Json }
-import ./events { Event, describes, gain, watch }
-import ./handles { tells }
+import ./events { Event, watch }
+import ./knowledge { is_message, is_view }
 import ./lines { BadInput, each_line, mistake }
 import ./play { Card, Name, Zone }
 import ./record { Session }
@@ -17,6 +17,11 @@ pub data Stream { header: Header, messages: List<Message> }
 
 pub Header is Json { is_saved = true }
 pub Message is Json { is_saved = true }
+
+// Whether these are the seat's messages for the first steps of the session.
+pub spec fn are_messages(messages: [Message], session: Session, seat: Name) -> Bool {
+  every at, message in messages { is_message(message, session, at, seat) }
+}
 
 pub fn split(session: Session, seat: Name) -> Stream {
   // The header has only the seat's name and the zones.
@@ -38,13 +43,7 @@ pub fn split(session: Session, seat: Name) -> Stream {
     }
   }
 
-  claim every i in 0..result.messages.size {
-    describes(result.messages[i].event, session.play.zones.size, session.play.steps[..i + 1])
-  }
-
-  claim every i in 0..result.messages.size {
-    tells(result.messages[i].event, session.play.zones, session.play.steps[..i + 1], seat)
-  }
+  claim are_messages(result.messages, session, seat)
 
   play = session.play
   events = watch(play.zones, play.steps, seat)
@@ -98,14 +97,22 @@ pub fn Stream.last_move(self) -> Size {
 }
 
 fn replay(zone_count: Size, messages: [Message]) -> View {
-  claim if succeeds {
-    result.piles.size == zone_count and every zone in 0..zone_count {
-      result.piles[zone].size == messages.sum(message => gain(message.event, zone))
+  claim every session: Session, seat: Name {
+    if session.play.zones.size == zone_count and are_messages(messages, session, seat) {
+      succeeds and is_view(result, session, messages.size, seat)
     }
   }
 
   var view = View.new(zone_count)
-  for message in messages { view.apply(message.event, message.face) }
+  for at, message in messages {
+    invariant every session: Session, seat: Name {
+      if session.play.zones.size == zone_count and are_messages(messages, session, seat) {
+        is_view(view, session, at, seat)
+      }
+    }
+
+    view.apply(message.event, message.face)
+  }
 
   view
 }
