@@ -87,6 +87,9 @@ fn parse_line<T: Json + Owned>(line: Str, what: Str) -> T {
 
 // Returns none if there's no such move.
 pub fn Stream.view_after(self, move: Size) -> View? {
+  // It could only panic by running out of handles, of which there are 2^63.
+  claim never panics except [View.use_handles]
+
   last = try @messages.find_where(message => message.event is :end(end) and end.move == move)
   replay(@header.zones.size, @messages[..last + 1])
 }
