@@ -106,3 +106,13 @@ pub proof fn handles_are_distinct(zones: [Zone], steps: [Step], seat: Name) {
     moving_keeps_distinct(handles_after(zones, earlier, seat).piles, from, to)
   }
 }
+
+pub proof fn handles_only_grow(zones: [Zone], steps: [Step], count: Int, seat: Name) {
+  require 0 <= count <= steps.size
+
+  claim handles_after(zones, steps[..count], seat).next <= handles_after(zones, steps, seat).next
+
+  if count < steps.size {
+    handles_only_grow(zones, steps[..steps.size - 1], count, seat)
+  }
+}

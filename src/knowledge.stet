@@ -1,6 +1,8 @@
 // What a seat should know at each point, and the proof that its view keeps up with that.
 import ./events { Event }
-import ./handles { handles_after, handles_are_distinct, handles_fit_the_table, hides, tells }
+import ./handles {
+  handles_after, handles_are_distinct, handles_fit_the_table, handles_only_grow, hides, tells,
+}
 import ./legal { cards_are_distinct, cards_added, each_start_is_legal, is_legal, moves_ended }
 import ./play { Card, Name, Step, Zone, have_same_counts, piles_after }
 import ./record { Session }
@@ -184,5 +186,93 @@ proof fn only_added_cards_are_named(zones: [Zone], steps: [Step], seat: Name, ca
   cards_are_distinct(zones.size, steps)
   if steps.size > 0 {
     only_added_cards_are_named(zones, steps[..steps.size - 1], seat, card)
+  }
+}
+
+pub proof fn seen_cards_have_faces(
+  view: View,
+  session: Session,
+  count: Int,
+  zone: Size,
+  seat: Name,
+) {
+  require is_view(view, session, count, seat)
+  require zone < session.play.zones.size, session.play.zones[zone].seen_by.has(seat)
+
+  claim every depth, card in piles_after(
+    session.play.zones.size,
+    session.play.steps[..count],
+  )[zone] {
+    0 <= Int(card) < session.faces.size and view.piles[zone][depth].face == session.faces[Int(card)]
+  }
+
+  each_start_is_legal(session.play.zones.size, session.play.steps, count)
+  cards_are_distinct(session.play.zones.size, session.play.steps[..count])
+  prove cards_added(session.play.steps[..count]) <= session.faces.size
+}
+
+// Whether step `end` ends a move right after a shuffle that hid the zone's cards from the seat.
+spec fn ends_hidden_shuffle(session: Session, end: Int, zone: Size, seat: Name) -> Bool {
+  session.play.steps.get(end) is some(:end_move(_))
+    and session.play.steps.get(end - 1) is some(:shuffle(shuffled, order))
+    and shuffled == zone
+    and zone < session.play.zones.size
+    and hides(session.play.zones[zone], order.size, seat)
+}
+
+pub proof fn shuffled_cards_have_no_faces(
+  view: View,
+  session: Session,
+  end: Int,
+  zone: Size,
+  seat: Name,
+) {
+  require is_view(view, session, end + 1, seat), ends_hidden_shuffle(session, end, zone, seat)
+
+  claim every card in view.piles[zone] { card.face is none }
+
+  zones = session.play.zones
+  steps = session.play.steps
+  each_start_is_legal(zones.size, steps, end)
+  cards_are_distinct(zones.size, steps[..end])
+  prove piles_after(zones.size, steps[..end + 1]) == piles_after(zones.size, steps[..end])
+  prove every card in piles_after(zones.size, steps[..end])[zone] {
+    not can_name(zones, steps[..end], seat, card)
+  }
+
+  prove every card in piles_after(zones.size, steps[..end])[zone] {
+    not can_name(zones, steps[..end + 1], seat, card)
+  }
+}
+
+pub proof fn shuffled_cards_have_new_handles(
+  before: View,
+  after: View,
+  session: Session,
+  count: Int,
+  end: Int,
+  zone: Size,
+  seat: Name,
+) {
+  require count < end, is_view(before, session, count, seat)
+  require is_view(after, session, end + 1, seat), ends_hidden_shuffle(session, end, zone, seat)
+
+  claim every card in after.piles[zone] {
+    every pile in before.piles { not pile.any(other => other.handle == card.handle) }
+  }
+
+  zones = session.play.zones
+  steps = session.play.steps
+  each_start_is_legal(zones.size, steps, count)
+  each_start_is_legal(zones.size, steps, end)
+  handles_are_distinct(zones, steps[..count], seat)
+  handles_fit_the_table(zones, steps[..end - 1], seat)
+  handles_only_grow(zones, steps[..end - 1], count, seat)
+  first = handles_after(zones, steps[..end - 1], seat).next
+  prove handles_after(zones, steps[..end + 1], seat) == handles_after(zones, steps[..end], seat)
+  prove every handle in handles_after(zones, steps[..end], seat).piles[zone] { handle >= first }
+  prove every card in after.piles[zone] { Int(card.handle) >= first }
+  prove every pile in before.piles {
+    every card in pile { Int(card.handle) < first }
   }
 }

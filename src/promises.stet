@@ -1,8 +1,11 @@
 // The promises that compare two runs. The one about faces that weren't shown is on stream.split.
 import ./handles { handles_after, handles_fit_the_table }
-import ./knowledge { has_right_faces }
+import ./knowledge {
+  has_right_faces, is_view, seen_cards_have_faces, shuffled_cards_have_new_handles,
+  shuffled_cards_have_no_faces,
+}
 import ./legal { each_start_is_legal, is_legal }
-import ./play { Card, Name, Play, Step, Zone, piles_after }
+import ./play { Card, Name, Play, Step, Zone }
 import ./record { Session }
 import ./sight { can_see, card_of, is_shown }
 import ./stream { Message, split }
@@ -112,6 +115,44 @@ proof fn same_handles(zones: [Zone], one: [Step], other: [Step], seat: Name) {
   }
 }
 
+// After a move that shuffles two cards or more out of a seat's sight, its view has no face in that
+// zone, and no handle there that was anywhere in the view after an earlier move.
+pub proof fn hidden_shuffles_leave_no_marks(
+  session: Session,
+  seat: Name,
+  earlier: Size,
+  move: Size,
+  zone: Size,
+) {
+  require zone < session.play.zones.size, not session.play.zones[zone].seen_by.has(seat)
+  require session.play.steps.find(:end_move(earlier)) is some(start)
+    and session.play.steps.find(:end_move(move)) is some(end)
+    and start < end - 1
+    and session.play.steps[end - 1] is :shuffle(shuffled, order)
+    and shuffled == zone
+    and order.size >= 2
+
+  claim if split(session, seat) returns sent {
+    sent.view_after(earlier) is some(before)
+      and sent.view_after(move) is some(after)
+      and every card in after.piles[zone] {
+        card.face is none
+          and every pile in before.piles { not pile.any(other => other.handle == card.handle) }
+      }
+  }
+
+  start = session.play.steps.find(:end_move(earlier)) else return
+  end = session.play.steps.find(:end_move(move)) else return
+  decodes_to_its_view(session, seat, earlier)
+  decodes_to_its_view(session, seat, move)
+  if split(session, seat) returns sent
+      and sent.view_after(earlier) returns some(before)
+      and sent.view_after(move) returns some(after) {
+    shuffled_cards_have_no_faces(after, session, end, zone, seat)
+    shuffled_cards_have_new_handles(before, after, session, start + 1, end, zone, seat)
+  }
+}
+
 // The decoder accepts a seat's messages, and they have the same moves as the session. After each
 // move, every zone of the seat's view has as many cards as it has on the true table.
 pub proof fn counts_match(session: Session, seat: Name, move: Size) {
@@ -138,5 +179,30 @@ pub proof fn views_have_the_right_faces(session: Session, seat: Name, move: Size
         session.faces,
         seat,
       )
+  }
+}
+
+// After each move, a view has the true face of every card in each zone that its seat sees.
+pub proof fn seen_zones_are_face_up(session: Session, seat: Name, move: Size, zone: Size) {
+  require zone < session.play.zones.size, session.play.zones[zone].seen_by.has(seat)
+
+  claim if split(session, seat) returns sent
+      and session.play.table_after(move) returns some(table) {
+    sent.view_after(move) is some(view) and every depth, card in table.piles[zone] {
+      view.piles[zone][depth].face == session.faces[Int(card)]
+    }
+  }
+
+  last = session.play.steps.find(:end_move(move)) else return
+  decodes_to_its_view(session, seat, move)
+  if split(session, seat) returns sent and sent.view_after(move) returns some(view) {
+    seen_cards_have_faces(view, session, last + 1, zone, seat)
+  }
+}
+
+proof fn decodes_to_its_view(session: Session, seat: Name, move: Size) {
+  claim if split(session, seat) returns sent
+      and session.play.steps.find(:end_move(move)) is some(last) {
+    sent.view_after(move) is some(view) and is_view(view, session, last + 1, seat)
   }
 }
