@@ -31,6 +31,9 @@ table Fault   | exit_code: u8 {
 
 data Failure { fault: Fault, message: Text }
 
+// No other command writes a file.
+claim never uses files except [files.read, encode]
+
 fn main() -> u8 {
   command = cli.read<Command>("cardsplit") catch e { return cli.report(e) }
   run(command) catch failure {
@@ -50,6 +53,24 @@ fn run(command: Command) {
 }
 
 fn encode(file: cli.FileOrDash, folder: Path) {
+  // Nothing is written until the whole record has been read without a mistake. A seat's file then
+  // only gets that seat's stream.
+  claim never uses files except [files.read, io.make_folders, io.save]
+  claim before io.make_folders(_, _) { record.parse returned _ }
+  claim before io.save(path, contents, _) {
+    last record.parse returned parsed and any seat in parsed.play.seats {
+      identical(path, stream_path(folder, seat))
+        and contents == stream.split(parsed, seat).text().bytes
+    }
+  }
+
+  // If it succeeds, it has saved every seat's file.
+  claim if succeeds {
+    last record.parse returned parsed and every seat in parsed.play.seats {
+      any io.save(path, _, _) returned _ { identical(path, stream_path(folder, seat)) }
+    }
+  }
+
   session = load(file, record.parse)
   {
     for seat in session.play.seats {
