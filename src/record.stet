@@ -1,7 +1,8 @@
 // Reads the record of a session. README.md describes the format.
 import unicode
+import ./action { Action }
 import ./dealer { Dealer, Landing }
-import ./legal { are_depths, cards_added, is_legal }
+import ./legal { cards_added, is_legal }
 import ./lines { BadInput, each_line, mistake }
 import ./play { Card, Name, Play, Zone }
 import ./selection { Selection }
@@ -69,14 +70,20 @@ fn Reader.read_line(edit self, edit words: Words) {
       :zone => @read_zone(edit words)
       :cards => @read_cards(edit words)
       :seed => @dealer.set_seed(words.number() else fail words.expected("a number"))
-      :draw => @read_move(selection.read_draw(edit words), edit words)
-      :move => @read_move(selection.read(edit words), edit words)
-      :reveal => @read_reveal(edit words)
-      :shuffle => @read_shuffle(edit words)
+      :draw => @carry_out(@read_move(selection.read_draw(edit words), edit words))
+      :move => @carry_out(@read_move(selection.read(edit words), edit words))
+      :reveal => @carry_out(@read_reveal(edit words))
+      :shuffle => @carry_out(@read_shuffle(edit words))
     }
   }
 
   words.end()
+}
+
+fn Reader.carry_out(edit self, action: Action) {
+  proved require @dealer.move > 0
+
+  action.carry_out(edit @dealer, @zones, @faces)
 }
 
 fn read_verb(edit words: Words) -> Verb {
@@ -143,16 +150,13 @@ fn Reader.read_cards(edit self, edit words: Words) {
 }
 
 // from ZONE to ZONE [at top | at bottom | at @N]
-fn Reader.read_move(edit self, chosen: Selection, edit words: Words) {
-  proved require @dealer.move > 0
-
+fn Reader.read_move(self, take chosen: Selection, edit words: Words) -> Action {
   words.keyword("from")
   source = @read_zone_name(edit words)
   words.keyword("to")
   target = @read_zone_name(edit words)
   landing = if words.eat("at") { read_landing(edit words) } else { Landing.position(1) }
-  depths = @depths_of(chosen, source)
-  @dealer.move_cards(source, depths, target, written(@zones[target].name), landing)
+  Action { zone: source, chosen, effect: :move(target, landing) }
 }
 
 fn read_landing(edit words: Words) -> Landing {
@@ -162,37 +166,19 @@ fn read_landing(edit words: Words) -> Landing {
 }
 
 // reveal CARDS in ZONE to SEATS
-fn Reader.read_reveal(edit self, edit words: Words) {
-  proved require @dealer.move > 0
-
+fn Reader.read_reveal(self, edit words: Words) -> Action {
   chosen = selection.read(edit words)
   words.keyword("in")
   zone = @read_zone_name(edit words)
   words.keyword("to")
-  seats = @read_seats(edit words)
-  @dealer.show_cards(zone, @depths_of(chosen, zone), seats)
+  Action { zone, chosen, effect: :reveal(@read_seats(edit words)) }
 }
 
 // shuffle ZONE [to CARDS]
-fn Reader.read_shuffle(edit self, edit words: Words) {
-  proved require @dealer.move > 0
-
+fn Reader.read_shuffle(self, edit words: Words) -> Action {
   zone = @read_zone_name(edit words)
-  named = if words.eat("to") { @depths_of(selection.read(edit words), zone) } else { List<Size>() }
-  @dealer.shuffle(zone, named)
-}
-
-fn Reader.depths_of(self, chosen: Selection, zone: Size) -> List<Size> {
-  claim if succeeds {
-    zone < @zones.size and are_depths(result, @dealer.table.piles[zone].size)
-  }
-
-  pile = @dealer.table.piles[zone]
-  chosen.depths(
-    written(@zones[zone].name),
-    pile.size,
-    (depth, face) => @faces[Int(pile[depth])] == face,
-  )
+  chosen = if words.eat("to") { selection.read(edit words) } else { Selection.top(0) }
+  Action { zone, chosen, effect: :shuffle }
 }
 
 // Reads `all` or some seats' names, and returns those seats in the order of the `seats` line.

@@ -1,7 +1,7 @@
 // How a line of a record says which of a zone's cards it means.
 import ./legal { are_depths }
 import ./lines { mistake }
-import ./play { Name }
+import ./play { Card, Name }
 import ./words { Words, written }
 
 pub type Selection = every_card | top(Size) | bottom(Size) | listed(List<Pick>)
@@ -35,23 +35,19 @@ fn read_count(edit words: Words) -> Size {
   Size.of(count) else fail mistake("{count} is too large")
 }
 
-// Returns the depths of the chosen cards in a zone that holds `size`, each at most once. A face
-// means the highest card with that face that hasn't been chosen yet.
-pub fn Selection.depths(
-  self,
-  zone: Str,
-  size: Size,
-  has_face: fn(Size, Str) -> Bool,
-) -> List<Size> {
-  claim if succeeds { are_depths(result, size) }
+// Returns the depths of the chosen cards in the zone's pile, each at most once. A face means the
+// highest card with that face that hasn't been chosen yet.
+pub fn Selection.depths(self, zone: Str, pile: [Card], faces: [Name]) -> List<Size> {
+  claim if succeeds { are_depths(result, pile.size) }
 
+  size = pile.size
   match self {
     :top(count) | :bottom(count) if count > size =>
       fail mistake("{zone} has {size.with_noun("card")}, which is fewer than {count}")
     :every_card => depths_from(0, size)
     :top(count) => depths_from(0, count)
     :bottom(count) => depths_from(size - count, count)
-    :listed(picks) => picked_depths(picks, zone, size, has_face)
+    :listed(picks) => picked_depths(picks, zone, pile, faces)
   }
 }
 
@@ -59,14 +55,10 @@ fn depths_from(first: Size, count: Size) -> List<Size> {
   List.filled_by(count, i => Size(first + i))
 }
 
-fn picked_depths(
-  picks: [Pick],
-  zone: Str,
-  size: Size,
-  has_face: fn(Size, Str) -> Bool,
-) -> List<Size> {
-  claim if succeeds { are_depths(result, size) }
+fn picked_depths(picks: [Pick], zone: Str, pile: [Card], faces: [Name]) -> List<Size> {
+  claim if succeeds { are_depths(result, pile.size) }
 
+  size = pile.size
   var depths = List<Size>(), is_chosen = List.filled(size, false)
   for pick in picks {
     invariant is_chosen.size == size and are_depths(depths, size)
@@ -75,7 +67,7 @@ fn picked_depths(
     depth = match pick {
       :position(n) if 1 <= n <= size => n - 1
       :position(n) => fail mistake("{zone} has {size.with_noun("card")}, so there's no @{n}")
-      :face(face) => find_face(face, zone, is_chosen, has_face)
+      :face(face) => find_face(face, zone, pile, faces, is_chosen)
     }
 
     if is_chosen[depth] {
@@ -89,11 +81,11 @@ fn picked_depths(
   depths
 }
 
-fn find_face(face: Str, zone: Str, is_chosen: [Bool], has_face: fn(Size, Str) -> Bool) -> Size {
+fn find_face(face: Str, zone: Str, pile: [Card], faces: [Name], is_chosen: [Bool]) -> Size {
   var has_one = false
-  for depth, is_taken in is_chosen {
-    if not has_face(depth, face) { continue }
-    if not is_taken { return depth }
+  for depth, card in pile {
+    if faces[Int(card)] != face { continue }
+    if not is_chosen[depth] { return depth }
     has_one = true
   }
 
