@@ -35,6 +35,20 @@ fn read_count(edit words: Words) -> Size {
   Size.of(count) else fail mistake("{count} is too large")
 }
 
+// The depths that the picks mean, or none if one of them finds no card that's left.
+spec fn picked(picks: [Pick], pile: [Card], faces: [Name]) -> List<Size>? {
+  last = picks.last() else return List<Size>()
+  earlier = try picked(picks[..picks.size - 1], pile, faces)
+  depth = match last {
+    :position(n) => n - 1
+    :face(face) => try range_list(0, pile.size)
+      .find_where(at => faces.get(Int(pile[at])) == face and not earlier.any(other => other == at))
+  }
+
+  chosen = try Size.of(depth)
+  if chosen < pile.size and not earlier.has(chosen) { earlier + [chosen] } else { none }
+}
+
 // Returns the depths of the chosen cards in the zone's pile, each at most once. A face means the
 // highest card with that face that hasn't been chosen yet.
 pub fn Selection.depths(self, zone: Str, pile: [Card], faces: [Name]) -> List<Size> {
@@ -57,12 +71,20 @@ fn depths_from(first: Size, count: Size) -> List<Size> {
 
 fn picked_depths(picks: [Pick], zone: Str, pile: [Card], faces: [Name]) -> List<Size> {
   claim if succeeds { are_depths(result, pile.size) }
+  claim if succeeds {
+    picked(picks, pile, faces) == result
+  } else {
+    picked(picks, pile, faces) is none
+  }
 
   size = pile.size
   var depths = List<Size>(), is_chosen = List.filled(size, false)
-  for pick in picks {
+  for at, pick in picks {
     invariant is_chosen.size == size and are_depths(depths, size)
-    invariant every depth in depths { is_chosen[depth] }
+    invariant every depth in 0..size { is_chosen[depth] == depths.has(depth) }
+    invariant picked(picks[..at], pile, faces) == depths
+
+    proof one_miss_is_enough(picks, at + 1, pile, faces)
 
     depth = match pick {
       :position(n) if 1 <= n <= size => n - 1
@@ -81,7 +103,16 @@ fn picked_depths(picks: [Pick], zone: Str, pile: [Card], faces: [Name]) -> List<
   depths
 }
 
-fn find_face(face: Str, zone: Str, pile: [Card], faces: [Name], is_chosen: [Bool]) -> Size {
+fn find_face(face: Name, zone: Str, pile: [Card], faces: [Name], is_chosen: [Bool]) -> Size {
+  proved require is_chosen.size == pile.size
+  claim if succeeds {
+    result < pile.size and faces.get(Int(pile[result])) == face and not is_chosen[result]
+  }
+
+  claim every depth in 0..(if succeeds { Int(result) } else { pile.size }) {
+    faces.get(Int(pile[depth])) != face or is_chosen[depth]
+  }
+
   var has_one = false
   for depth, card in pile {
     if faces[Int(card)] != face { continue }
@@ -90,4 +121,56 @@ fn find_face(face: Str, zone: Str, pile: [Card], faces: [Name], is_chosen: [Bool
   }
 
   fail mistake("there's no {if has_one { "other " } else { "" }}{written(face)} in {zone}")
+}
+
+proof fn one_miss_is_enough(picks: [Pick], count: Int, pile: [Card], faces: [Name]) {
+  require 0 <= count <= picks.size
+
+  claim if picked(picks[..count], pile, faces) is none { picked(picks, pile, faces) is none }
+
+  if count < picks.size {
+    one_miss_is_enough(picks[..picks.size - 1], count, pile, faces)
+  }
+}
+
+// What becomes of a name when `a` and `b` are exchanged.
+pub spec fn exchanged(name: Name, a: Name, b: Name) -> Name {
+  if name == a { b } else if name == b { a } else { name }
+}
+
+spec fn Pick.with_exchanged(self, a: Name, b: Name) -> Pick {
+  if self is :face(face) { :face(exchanged(face, a, b)) } else { self }
+}
+
+// Whether this is what becomes of `before` when the names `a` and `b` are exchanged.
+pub spec fn Selection.is_exchange_of(self, before: Selection, a: Name, b: Name) -> Bool {
+  :listed(picks) = before else return self == before
+  self is :listed(others) and others == picks.map(pick => pick.with_exchanged(a, b))
+}
+
+pub proof fn exchange_picks_the_same(
+  picks: [Pick],
+  others: [Pick],
+  pile: [Card],
+  faces: [Name],
+  other_faces: [Name],
+  a: Name,
+  b: Name,
+) {
+  require others == picks.map(pick => pick.with_exchanged(a, b))
+  require other_faces == faces.map(face => exchanged(face, a, b))
+
+  claim picked(others, pile, other_faces) == picked(picks, pile, faces)
+
+  if picks.size > 0 {
+    exchange_picks_the_same(
+      picks[..picks.size - 1],
+      others[..others.size - 1],
+      pile,
+      faces,
+      other_faces,
+      a,
+      b,
+    )
+  }
 }
