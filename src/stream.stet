@@ -52,10 +52,45 @@ pub fn split(session: Session, seat: Name) -> Stream {
   Stream { header: Header { seat, zones: play.zones }, messages }
 }
 
+// Whether these are the header's line, one for each message, and nothing after the last line feed.
+spec fn is_written_in(lines: [[u8]], header: Header, messages: [Message]) -> Bool {
+  lines.size == messages.size + 2
+    and json.spells(lines[0], header)
+    and (every at, message in messages { json.spells(lines[at + 1], message) })
+    and lines[lines.size - 1].is_empty()
+}
+
 pub fn Stream.text(self) -> Text {
-  var text = "{json.encode(@header)}\n"
-  for message in @messages { text.add("{json.encode(message)}\n") }
+  claim is_written_in(result.parts('\n'), @header, @messages)
+
+  header = json.encode(@header)
+  var text = "{header}\n"
+  proof one_more_line([], header)
+  for at, message in @messages {
+    invariant is_written_in(text.parts('\n'), @header, @messages[..at])
+    invariant text.bytes.last() == '\n'
+
+    line = json.encode(message)
+    proof one_more_line(text, line)
+    text.add("{line}\n")
+  }
+
   text
+}
+
+proof fn one_more_line(text: [u8], line: [u8]) {
+  require text.is_empty() or text.last() == '\n', not line.has('\n')
+
+  spec lines = text.parts('\n')
+  claim (text + line + ['\n']).parts('\n') == lines[..lines.size - 1] + [line, []]
+
+  parts_join(text + line, '\n', [])
+  if not text.is_empty() {
+    prove text == text[..text.size - 1] + ['\n'] + []
+    prove text + line == text[..text.size - 1] + ['\n'] + line
+    parts_join(text[..text.size - 1], '\n', [])
+    parts_join(text[..text.size - 1], '\n', line)
+  }
 }
 
 // Accepts a stream only if each message fits the view so far, and its last move is complete.
@@ -83,6 +118,13 @@ pub fn parse(input: [u8]) -> Stream {
 
 fn parse_line<T: Json + Owned>(line: Str, what: Str) -> T {
   json.decode_strict<T>(line) catch e { fail mistake("this isn't {what}: {e}") }
+}
+
+// Each line that `Stream.text` writes reads back as the header or the message that it was made
+// from.
+pub proof fn lines_read_back(line: Str, what: Str, header: Header, message: Message) {
+  claim if json.spells(line, header) { parse_line<Header>(line, what) == header }
+  claim if json.spells(line, message) { parse_line<Message>(line, what) == message }
 }
 
 // Returns none if there's no such move.
