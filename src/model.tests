@@ -273,6 +273,15 @@ test "swapping two cards that a seat never sees leaves its stream the same" (
   }
 }
 
+test "exchanging two names on every line of a record changes no step" (
+  game: Game,
+  has_copies: Bool,
+) {
+  text = final_model(if has_copies { repeated_faces } else { distinct_faces }, game).record
+  exchanged = text.replace("FA", "?").replace("FB", "FA").replace("?", "FB")
+  expect record.parse(exchanged).play == record.parse(text).play
+}
+
 test "the outcome of a hidden shuffle isn't in a stream until a card is shown" (
   before: Game,
   after: List<Action>,

@@ -110,6 +110,11 @@ test "mistakes in a move" {
   expect mistake_in("draw -1 from deck to hand") == "expected 'from', but found '-1'"
   expect mistake_in("draw 99999999999999999999 from deck to hand")
     == "99999999999999999999 is too large"
+  expect mistake_in("draw 9223372036854775807 from deck to hand")
+    == "9223372036854775807 is too large"
+  expect mistake_in(`draw "from" deck to hand`) == `expected 'from', but found "from"`
+  expect mistake_in("draw from deck to hand at 2")
+    == "expected 'top', 'bottom' or a position such as @2, but found '2'"
   expect mistake_in("move from deck to hand") == "expected a card, but found 'from'"
   expect mistake_in("move X from deck to hand") == "there's no X in deck"
   expect mistake_in("move X X X from hand to deck") == "there's no other X in hand"

@@ -36,6 +36,19 @@ fn ann_stream() -> Stream { split(record.parse(game), "ann") }
 
 test "a stream reads back" { expect parse(ann_stream().text()) == ann_stream() }
 
+// Returns whether the stream of a game reads back, if its zone and its card have this name.
+fn reads_back_with(name: Str) -> Bool {
+  session = record.parse("seats ann\nzone \"{name}\" seen by ann\ncards \"{name}\" \"{name}\"")
+  sent = split(session, "ann")
+  sent.messages[0].face == name and parse(sent.text()) == sent
+}
+
+test "a stream reads back whatever its names are" (name: Name) {
+  if not name.contains("\"") { expect reads_back_with(name) }
+}
+
+expect reads_back_with(each(" ", `\n`, `\`, "}", "null", "\u{a0}", "\u{1f0a1}"))
+
 // Returns what's wrong with Ann's stream once some of its text is replaced.
 fn damage(from: Str, to: Str) -> Text {
   _ = parse(ann_stream().text().replace(from, to)) catch e {
