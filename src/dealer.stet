@@ -63,8 +63,6 @@ pub fn Dealer.move_cards(
 
   cards = depths.map(depth => @table.piles[source][depth])
   for card in cards {
-    invariant @continues(old self)
-
     depth = @table.piles[source].find(card) else panic("each card is chosen only once")
     others = @table.piles[target].size - (if source == target { 1 } else { 0 })
     new_depth = match landing {
@@ -112,9 +110,6 @@ fn other_depths(named: [Size], size: Size) -> List<Size> {
     invariant are_depths(others, depth) and every other in others { not named.has(other) }
     invariant others.size + named.count(other => other < depth) == depth
 
-    prove named.count(other => other < depth + 1)
-      == named.count(other => other < depth) + named.count_of(depth)
-    prove named.count_of(depth) == if named.has(depth) { 1 } else { 0 }
     if not is_named.has(depth) { others.push(depth) }
   }
 

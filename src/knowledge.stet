@@ -113,7 +113,6 @@ pub proof fn a_view_keeps_up(
 
   zones = session.play.zones
   steps = session.play.steps[..at + 1]
-  each_start_is_legal(zones.size, session.play.steps, at + 1)
   handles_keep_up(before, after, message, zones, steps, seat)
   faces_keep_up(before, after, message, zones, steps, session.faces, seat)
 }
@@ -206,7 +205,6 @@ pub proof fn seen_cards_have_faces(
     0 <= Int(card) < session.faces.size and view.piles[zone][depth].face == session.faces[Int(card)]
   }
 
-  each_start_is_legal(session.play.zones.size, session.play.steps, count)
   cards_are_distinct(session.play.zones.size, session.play.steps[..count])
   prove cards_added(session.play.steps[..count]) <= session.faces.size
 }
@@ -235,13 +233,8 @@ pub proof fn shuffled_cards_have_no_faces(
   steps = session.play.steps
   each_start_is_legal(zones.size, steps, end)
   cards_are_distinct(zones.size, steps[..end])
-  prove piles_after(zones.size, steps[..end + 1]) == piles_after(zones.size, steps[..end])
   prove every card in piles_after(zones.size, steps[..end])[zone] {
     not can_name(zones, steps[..end], seat, card)
-  }
-
-  prove every card in piles_after(zones.size, steps[..end])[zone] {
-    not can_name(zones, steps[..end + 1], seat, card)
   }
 }
 
@@ -263,16 +256,16 @@ pub proof fn shuffled_cards_have_new_handles(
 
   zones = session.play.zones
   steps = session.play.steps
-  each_start_is_legal(zones.size, steps, count)
   each_start_is_legal(zones.size, steps, end)
   handles_are_distinct(zones, steps[..count], seat)
   handles_fit_the_table(zones, steps[..end - 1], seat)
   handles_only_grow(zones, steps[..end - 1], count, seat)
-  first = handles_after(zones, steps[..end - 1], seat).next
   prove handles_after(zones, steps[..end + 1], seat) == handles_after(zones, steps[..end], seat)
-  prove every handle in handles_after(zones, steps[..end], seat).piles[zone] { handle >= first }
-  prove every card in after.piles[zone] { Int(card.handle) >= first }
-  prove every pile in before.piles {
-    every card in pile { Int(card.handle) < first }
-  }
+
+  // The new handles start at `first`, and all the earlier ones are below it.
+  first = handles_after(zones, steps[..end - 1], seat).next
+  prove (every card in after.piles[zone] { Int(card.handle) >= first })
+    and every pile in before.piles {
+      every card in pile { Int(card.handle) < first }
+    }
 }

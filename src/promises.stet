@@ -1,4 +1,5 @@
-// The promises that compare two runs. The one about faces that weren't shown is on stream.split.
+// The promises about whole streams and views. The one about faces that weren't shown is on
+// stream.split, the one about exchanged names is in action.stet, and those about files are in main.
 import ./handles { handles_after, handles_fit_the_table }
 import ./knowledge {
   has_right_faces, is_view, seen_cards_have_faces, shuffled_cards_have_new_handles,
@@ -143,6 +144,8 @@ pub proof fn hidden_shuffles_leave_no_marks(
 
   start = session.play.steps.find(:end_move(earlier)) else return
   end = session.play.steps.find(:end_move(move)) else return
+
+  // Both decoded views are the right ones, so the lemmas about those apply.
   decodes_to_its_view(session, seat, earlier)
   decodes_to_its_view(session, seat, move)
   if split(session, seat) returns sent

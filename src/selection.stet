@@ -80,7 +80,6 @@ fn picked_depths(picks: [Pick], zone: Str, pile: [Card], faces: [Name]) -> List<
   size = pile.size
   var depths = List<Size>(), is_chosen = List.filled(size, false)
   for at, pick in picks {
-    invariant is_chosen.size == size and are_depths(depths, size)
     invariant every depth in 0..size { is_chosen[depth] == depths.has(depth) }
     invariant picked(picks[..at], pile, faces) == depths
 

@@ -66,10 +66,7 @@ pub fn Stream.text(self) -> Text {
   header = json.encode(@header)
   var text = "{header}\n"
   proof one_more_line([], header)
-  for at, message in @messages {
-    invariant is_written_in(text.parts('\n'), @header, @messages[..at])
-    invariant text.bytes.last() == '\n'
-
+  for message in @messages {
     line = json.encode(message)
     proof one_more_line(text, line)
     text.add("{line}\n")
@@ -84,13 +81,7 @@ proof fn one_more_line(text: [u8], line: [u8]) {
   spec lines = text.parts('\n')
   claim (text + line + ['\n']).parts('\n') == lines[..lines.size - 1] + [line, []]
 
-  parts_join(text + line, '\n', [])
-  if not text.is_empty() {
-    prove text == text[..text.size - 1] + ['\n'] + []
-    prove text + line == text[..text.size - 1] + ['\n'] + line
-    parts_join(text[..text.size - 1], '\n', [])
-    parts_join(text[..text.size - 1], '\n', line)
-  }
+  if not text.is_empty() { prove text == text[..text.size - 1] + ['\n'] + [] }
 }
 
 // Accepts a stream only if each message fits the view so far, and its last move is complete.
