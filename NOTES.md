@@ -4,7 +4,8 @@
 - **What does it mean to swap two cards?** Here the two cards trade faces, and every movement stays
   as it was. In a record, that's exchanging their names on every line. Exchanging them in the setup
   alone, while a later move still asks for one by its face, makes that move take a card from another
-  position. The other players can watch that, so it's a different session.
+  position. The other players can watch that, so it's a different session. A face means its highest
+  copy, so to swap just one of several copies, a move may have to name that card by its position.
 - **When should a shuffle break the trail?** Here it does for each seat that can't see the zone, if
   the zone holds two cards or more. A seat that sees the zone keeps its handles.
 - **Can a move be secret?** Not here. Everyone watches every move, including which position a card
@@ -28,7 +29,8 @@
   do, and `#` starts a comment only at the start of a word.
 - The names of all zones, and who sees each, are in every stream. Comments and the seed are in none.
 - The seed is 0 unless it's given, so a record always gives the same streams. If there are several
-  `seed` lines, the last counts.
+  `seed` lines, the last counts. All shuffles draw on it in turn, so naming more or fewer cards in one
+  can change how later ones fall.
 - A line that finds no cards, such as `move all` from an empty zone, still counts as a move.
 - Adding moves to a record only adds lines to its streams. So a stream that's cut off right after a
   move reads as a shorter session, and one that's cut off anywhere else is refused.
