@@ -60,6 +60,17 @@ test "mistakes in the setup" {
   expect mistake_in("cards deck") == "expected a face, but the line ends"
 }
 
+test "a double quote inside a name is a mistake, and doesn't change the number of cards" {
+  line = each(
+    `cards deck "The "Big" One"`,
+    `cards deck "The ""Big"" One"`,
+    `cards deck Move6" Rest Charge Move12"`,
+    `cards deck "Red Ten"s`,
+    `cards deck "Ace"#1 King Queen`,
+  )
+  expect mistake_in(line) == "a double quote can only begin or end a name"
+}
+
 test "cards are drawn one at a time, each onto the top" {
   expect faces_after("draw from deck to hand") == "B C D|A X Y X"
   expect faces_after("draw 3 from deck to hand") == "D|C B A X Y X"
