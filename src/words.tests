@@ -25,3 +25,35 @@ test "a word that can't be a name is refused" {
 test "a written name reads back" (name: Name) {
   if not name.contains("\"") { expect names_in(written(name)) == [name] }
 }
+
+// Every line of up to `size` characters from these.
+fn lines_of(chars: Str, size: Size) -> List<Text> {
+  if size == 0 { return [""] }
+  shorter = lines_of(chars, size - 1)
+  [""] + chars.char_list().flat_map(first => shorter.map(rest => "{first}{rest}"))
+}
+
+// Whether the line is these words with gaps between them, and then perhaps a gap and a comment.
+fn is_made_of(line: Str, words: [Word]) -> Bool {
+  rest = line[line.skip(0, ascii_set(" ,"))..]
+  word = words.first() else return rest.is_empty() or rest.starts_with("#")
+  after =
+    rest.strip_prefix(if word.is_quoted { "\"{word.text}\"" } else { word.text }) else return false
+  (after.is_empty() or after[0] is ' ' | ',') and is_made_of(after, words[1..])
+}
+
+test "a line is only cut into words where it has a space or a comma, and none of it is lost" {
+  misread = lines_of(`a" ,#`, 6).first_where(line => {
+    words = Words.of(line) catch _ { return false }
+    not is_made_of(line, words.words)
+  })
+
+  expect misread is none
+}
+
+test "any written names read back, whatever the gap between them" (first: Name, second: Name) {
+  if not "{first}{second}".contains("\"") {
+    gap = each(" ", "\t", ",", " , ")
+    expect names_in("{written(first)}{gap}{written(second)}{gap}# a \"comment") == [first, second]
+  }
+}
