@@ -24,6 +24,10 @@ pub fn Words.of(line: Str) -> Words {
     } else {
       words.push(Word { text: scanner.eat_until_one_of(word_ends), is_quoted: false })
     }
+
+    if scanner.peek_byte() is some(next) and not separators.has(next) {
+      fail mistake("a double quote can only begin or end a name")
+    }
   }
 }
 
