@@ -71,6 +71,17 @@ test "a double quote inside a name is a mistake, and doesn't change the number o
   expect mistake_in(line) == "a double quote can only begin or end a name"
 }
 
+test "a word processor's quotes, spaces and line breaks are mistakes, and not other cards" {
+  expect mistake_in("cards deck “Red Ten”") == "curly quotes don't work, so use straight ones"
+  expect mistake_in(
+    each("cards deck E \u{a0}", "cards deck E\u{a0}F", "cards deck E\u{a0}# a trap")
+  ) == "U+00A0 is hard to see, so it can only be inside quotes"
+  expect mistake_in("cards deck E \u{200b} F")
+    == "U+200B is hard to see, so it can only be inside quotes"
+  expect mistake_in("draw from deck to hand # 1\u{2028}draw from deck to hand # 2")
+    == "U+2028 doesn't end a line, so use an ordinary line break"
+}
+
 test "cards are drawn one at a time, each onto the top" {
   expect faces_after("draw from deck to hand") == "B C D|A X Y X"
   expect faces_after("draw 3 from deck to hand") == "D|C B A X Y X"
