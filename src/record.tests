@@ -160,3 +160,38 @@ test "the seed orders the cards that a shuffle doesn't name" {
   expect faces_after("shuffle deck") == faces_after("seed 0\nshuffle deck")
   expect mistake_in("seed x") == "expected a number, but found 'x'"
 }
+
+const plain_record = """
+  seats ann bob # two
+  zone deck
+  zone hand seen by ann # only
+  cards deck A "Red Ten" B # three of them
+  cards hand C, D
+  draw from deck to hand # 1
+  reveal top in hand to bob # 2
+  """
+
+// Each piece of plain text, with something that a reader would take for it.
+fn look_alikes() -> List<(Text, Text)> {
+  chars = List.filled_by(0x10000, code => code).filter_map(code => Char.of(u32(code)))
+  spaces = chars.filter(c => unicode.category(c) is :space_separator).map(c => "{c}")
+  invisible = chars.filter(unicode.is_default_ignorable).flat_map(c => [" {c}", "{c} ", " {c} "])
+  breaks: List<Text> = ["\r", "\r\n", "\u{b}", "\u{c}", "\u{85}", "\u{2028}", "\u{2029}"]
+  quoted: List<Text> = ["“Red Ten”", "„Red Ten“", "”Red Ten”", "„Red Ten\u{201f}", "“Red Ten\""]
+  (spaces + invisible).map(other => (Text(" "), other))
+    + (breaks + spaces.map(space => " {space}\n")).map(other => (Text("\n"), other))
+    + quoted.map(other => (Text(`"Red Ten"`), other))
+}
+
+test "a record that looks like another is the same play, or else is refused" {
+  play = parse(plain_record).play
+  for (plain, other) in look_alikes() {
+    for at in 0..plain_record.size {
+      after = plain_record[at..].strip_prefix(plain) else continue
+      text = "{plain_record[..at]}{other}{after}"
+      session = parse(text) catch _ { continue }
+      misread = if session.play == play { none } else { some(text) }
+      expect misread is none
+    }
+  }
+}
