@@ -26,7 +26,11 @@
 - A seat's name may only have letters, digits, `-`, `_` and characters outside ASCII, up to 249
   bytes, and two seats can't differ only in case, since each names a file.
 - No name can be empty, or hold a double quote or a control character. Commas separate words as spaces
-  do, and `#` starts a comment only at the start of a word.
+  do, and `#` starts a comment only at the start of a word. A quoted name needs a space or a comma
+  between it and anything else.
+- What a word processor puts in is refused where it could be misread. Outside quotes and comments,
+  that's a curly double quote, an unusual space such as a no-break one, or an invisible character that
+  starts a word. Only LF or CR LF ends a line, and any other line break in a line is a mistake.
 - The names of all zones, and who sees each, are in every stream. Comments and the seed are in none.
 - The seed is 0 unless it's given, so a record always gives the same streams. If there are several
   `seed` lines, the last counts. All shuffles draw on it in turn, so naming more or fewer cards in one

@@ -1,5 +1,6 @@
 // Splits a line of a record into words, and reads them in order.
 import scan
+import unicode
 import ./lines { Mistake, mistake }
 import ./play { Name }
 
@@ -14,6 +15,11 @@ data Word { text: Text, is_quoted: Bool }
 pub type Words { words: List<Word>, next: Size = 0 }
 
 pub fn Words.of(line: Str) -> Words {
+  // Otherwise a comment would hide what looks like the next line.
+  if line.chars.first_where(is_line_break) is some(c) {
+    fail mistake("{code_point(c)} doesn't end a line, so use an ordinary line break")
+  }
+
   var scanner = scan.new(line), words = List<Word>()
   loop {
     scanner.skip_while(separators)
@@ -22,7 +28,9 @@ pub fn Words.of(line: Str) -> Words {
       words.push(Word { text: scanner.eat_until('"'), is_quoted: true })
       if not scanner.eat("\"") { fail mistake("a quote isn't closed") }
     } else {
-      words.push(Word { text: scanner.eat_until_one_of(word_ends), is_quoted: false })
+      text = scanner.eat_until_one_of(word_ends)
+      if misleading_char(text) is some(c) { fail misleading(c) }
+      words.push(Word { text, is_quoted: false })
     }
 
     if scanner.peek_byte() is some(next) and not separators.has(next) {
@@ -30,6 +38,27 @@ pub fn Words.of(line: Str) -> Words {
     }
   }
 }
+
+fn is_line_break(c: Char) -> Bool { c is '\n'..='\r' | '\u{85}' | '\u{2028}' | '\u{2029}' }
+
+fn is_curly_quote(c: Char) -> Bool { c is '\u{201c}'..='\u{201f}' }
+
+// Finds a character that would make a reader see other words than this one, unless it's in quotes.
+// An invisible one is fine after the start, since many scripts and emoji need them.
+fn misleading_char(word: Str) -> Char? {
+  if word.chars.first() is some(first) and unicode.is_default_ignorable(first) { return first }
+  word.chars.first_where(c => c.is_space() or is_curly_quote(c))
+}
+
+fn misleading(c: Char) -> Mistake {
+  if is_curly_quote(c) {
+    return mistake("curly quotes don't work, so use straight ones")
+  }
+
+  mistake("{code_point(c)} is hard to see, so it can only be inside quotes")
+}
+
+fn code_point(c: Char) -> Text { "U+{Int(c).hex(4).upper_ascii()}" }
 
 pub fn Words.is_at_end(self) -> Bool { @next >= @words.size }
 
@@ -96,6 +125,9 @@ fn is_reserved(word: Str) -> Bool {
 
 // Returns a name as a record would have it, which is in quotes if it needs them.
 pub fn written(name: Str) -> Text {
-  needs_quotes = is_reserved(name) or name.starts_with("#") or name.find_in(word_ends) is not none
+  needs_quotes = is_reserved(name)
+    or name.starts_with("#")
+    or name.find_in(word_ends) is not none
+    or misleading_char(name) is not none
   if needs_quotes { "\"{name}\"" } else { name }
 }

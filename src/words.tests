@@ -22,6 +22,13 @@ test "a word that can't be a name is refused" {
   }
 }
 
+test "a name may have joiners, and in quotes any space or a curly quote" {
+  joined = each("👩\u{200d}🚀", "♠\u{fe0f}A", "می\u{200c}رود")
+  expect names_in(joined) == [joined] and written(joined) == joined
+  odd = each("Échec\u{a0}!", "“Ace”", "\u{200b}")
+  expect names_in("\"{odd}\" # “or”\u{a0}here") == [odd] and written(odd) == "\"{odd}\""
+}
+
 test "a written name reads back" (name: Name) {
   if not name.contains("\"") { expect names_in(written(name)) == [name] }
 }
