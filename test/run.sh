@@ -40,6 +40,12 @@ sed 's/Ace/Spare/; s/Queen/Ace/; s/Spare/Queen/' game > swapped
 expect_exit 0 "$PROGRAM" encode swapped others
 cmp streams/ann.jsonl others/ann.jsonl
 
+mkdir kept
+cp game kept/bob.jsonl
+expect_exit 2 "$PROGRAM" encode - kept < kept/bob.jsonl
+expect_text err "bob's stream would replace the record"
+cmp game kept/bob.jsonl
+
 expect_exit 1 "$PROGRAM" decode game
 expect_text err "game:1: this isn't a stream's header"
 
