@@ -90,6 +90,29 @@ test "encode doesn't replace its record, and reports a folder that it can't writ
   })
 }
 
+test "however a record is given, encode leaves its file alone and writes nothing" with scenarios {
+  with_tool(() => {
+    seats: List<Text> = ["ann", "bob", "cy"]
+    owner = seats[each(0..3)]
+    write_file("{owner}.jsonl", example)
+    source = each("{owner}.jsonl", "./{owner}.jsonl", "-")
+    result = run_command("encode {source} .", input: example)
+    for seat in seats {
+      expect read_file("{seat}.jsonl") == if seat == owner { read_file("game") } else { none }
+    }
+
+    expect result == refused(2, "{owner}'s stream would replace the record")
+  })
+}
+
+test "encode replaces a file that's only as long as the record" with scenarios {
+  with_tool(() => {
+    write_file("ann.jsonl", "x".repeat(example.size))
+    expect run_command("encode - .", input: example) == CommandResult {}
+    expect read_file("ann.jsonl") == stream.split(record.parse(example), "ann").text()
+  })
+}
+
 test "whatever fails while it's saved, a stream is the old one or the new one" with scenarios {
   with_tool(() => {
     setup = "seats ann\nzone deck\ncards deck A B"
