@@ -41,5 +41,6 @@
 - A stream has no checksum, so an edit that leaves it consistent isn't noticed.
 - `encode` creates its folder, replaces the seats' streams one whole file at a time, and leaves other
   files alone. If it fails partway, some seats may still have their old streams. It refuses to
-  replace the file that it was given as RECORD.
+  replace the file that it was given as RECORD, or one with the same contents. It can't tell where a
+  record came from if a pipeline changed it on the way.
 - A reader that closes the output pipe ends the command with 141.

@@ -71,10 +71,11 @@ fn encode(file: cli.FileOrDash, folder: Path) {
     }
   }
 
-  session = load(file, record.parse)
+  input = read_input(file)
+  session = parse_input(file, input, record.parse)
   {
     for seat in session.play.seats {
-      if file.path() is some(source) and io.is_same_file(source, stream_path(folder, seat)) {
+      if is_record(stream_path(folder, seat), file, input) {
         fail Failure { fault: :bad_request, message: "{seat}'s stream would replace the record" }
       }
     }
@@ -89,6 +90,13 @@ fn encode(file: cli.FileOrDash, folder: Path) {
 }
 
 fn stream_path(folder: Path, seat: Str) -> Path { "{folder}/{seat}.jsonl" }
+
+// Whether `path` is where the record came from. Input from a pipe can only be told by its contents.
+fn is_record(path: Path, file: cli.FileOrDash, input: [u8]) -> Bool {
+  if file.path() is some(source) and io.is_same_file(source, path) { return true }
+  found = io.stat(path) else return false
+  found.kind is :file and found.size == input.size and io.read(path) == input
+}
 
 fn seat_view(received: Stream, when: When) -> Text {
   move = when.after else received.last_move()
@@ -112,10 +120,20 @@ fn no_such_move(move: Size, last_move: Size) -> Failure {
 }
 
 fn load<T: Owned>(file: cli.FileOrDash, parse: fn([u8]) -> T fails BadInput) -> T {
-  input = io.reader_or_stdin(file.path()).read_all() catch e {
+  parse_input(file, read_input(file), parse)
+}
+
+fn read_input(file: cli.FileOrDash) -> List<u8> {
+  io.reader_or_stdin(file.path()).read_all() catch e {
     fail Failure { fault: :bad_request, message: "{e}" }
   }
+}
 
+fn parse_input<T: Owned>(
+  file: cli.FileOrDash,
+  input: [u8],
+  parse: fn([u8]) -> T fails BadInput,
+) -> T {
   parse(input) catch e {
     name = if file.path() is none { "standard input" } else { file.text() }
     place = if e.line is some(line) { "{name}:{line}" } else { "{name}" }
