@@ -1,27 +1,9 @@
 # Notes
 
 ## Open questions about the spec
-- **What does it mean to swap two cards?** Here the two cards trade faces, and every movement stays
-  as it was. In a record, that's exchanging their names on every line. Exchanging them in the setup
-  alone, while a later move still asks for one by its face, makes that move take a card from another
-  position. The other players can watch that, so it's a different session. After a shuffle that names
-  only some cards, it can also change how the rest fall, and so which faces a seat draws. A face means
-  its highest copy, so to swap just one of several copies, a move may have to name that card by its
-  position.
-- **When should a shuffle break the trail?** Here it does for each seat that can't see the zone, if
-  the zone holds two cards or more. A seat that sees the zone keeps its handles.
-- **Can a move be secret?** Not here. Everyone watches every move, including which position a card
-  leaves and who is shown it. Only faces and the outcomes of shuffles are hidden. A player who wants
-  to hide which card they chose has to shuffle their hand first. There's no way to put a card into a
-  deck at a secret depth and leave the rest in order.
-- **Is a deduced face known?** Not here. A view holds what the seat saw and could follow by eye, even
-  where counting cards would tell it more.
 - **May the tool fill in what a record leaves open?** Here it does, with no warning. The seed orders
   the cards that a shuffle doesn't name, so a seat can draw a face that it never drew in the playtest.
-  And of several copies the highest is played, which can decide whether an onlooker still knows a card
-  in that hand. The alternative is to refuse such a record, unless it has a `seed` line or a position.
-- **Should `encode` remove the stream of a seat that has left the record?** Here it stays in the
-  folder, and nothing in it shows that it's from an earlier session.
+  The alternative is to refuse such a record, unless it has a `seed` line.
 
 ## Rules that must always hold
 1. My stream never contains a face that I wasn't shown.
@@ -32,6 +14,17 @@
 6. A record with a mistake in it changes none of my streams.
 
 ## Other rules
+- To swap two cards is to exchange their names on every line. To swap just one of several copies, a
+  move may have to choose that card by its position.
+- A shuffle of two cards or more breaks the trail for each seat that can't see the zone. A seat that
+  sees the zone keeps its handles.
+- Everyone watches which position a card leaves, where it goes and who is shown it. So a player who
+  wants to hide which card they chose has to shuffle their hand first, and a card can't go into a deck
+  at a secret depth.
+- A view holds no deduced face: only what the seat saw and could follow by eye.
+- A face means its highest copy, which can decide whether an onlooker still knows a card in that hand.
+- `encode` deletes no stream of a seat that has left the record, and nothing in that stream shows that
+  it's from an earlier session.
 - A seat's name may only have letters, digits, `-`, `_` and characters outside ASCII, up to 249
   bytes, and two seats can't differ only in case, since each names a file.
 - No name can be empty, or hold a double quote or a control character. Commas separate words as spaces
