@@ -161,6 +161,58 @@ test "the seed orders the cards that a shuffle doesn't name" {
   expect mistake_in("seed x") == "expected a number, but found 'x'"
 }
 
+// Returns the line that's refused for an open card and the shuffle that it blames, or none if these
+// lines are accepted. They start at line 6.
+fn open_card_in(lines: Str) -> (Int, Int)? {
+  _ = faces_after(lines) catch e {
+    rest = e.message.strip_prefix("the shuffle on line ") else panic("it's about an open card")
+    return (try e.line, try rest.cut(' ').0.to_int())
+  }
+
+  none
+}
+
+test "an open card that nobody sees has to be named to be shown" {
+  cards = each("top", "bottom 2", "@2", "all", "A @4")
+  line = each("move {cards} from deck to hand", "reveal {cards} in deck to bob")
+  expect open_card_in("shuffle deck to A\n{line}") == if cards == "top" { none } else { (7, 6) }
+  expect open_card_in("shuffle deck\nreveal B in deck to bob\nmove B C from deck to hand") is none
+}
+
+test "a card stays open in a burn pile" {
+  burn = "zone burn\nshuffle deck\ndraw from deck to burn"
+  expect open_card_in("{burn}\nmove all from burn to deck at bottom") is none
+  expect open_card_in("{burn}\nreveal all in burn to bob") == (9, 7)
+}
+
+test "a card that's stolen at random has to be named, even if it has been revealed" {
+  shown = "shuffle hand\nreveal X Y X in hand to bob"
+  expect open_card_in("{shown}\nmove {each("top", "top 3", "@2")} from hand to deck") == (8, 6)
+  expect open_card_in("{shown}\nmove {each("Y", "all")} from hand to deck") is none
+  expect open_card_in("{shown}\nmove all from hand to deck\ndraw from deck to hand") == (9, 6)
+}
+
+test "naming a face doesn't excuse another copy that's chosen by position" {
+  expect open_card_in("zone pile\ncards pile E E\nshuffle pile\nmove E @2 from pile to hand")
+    == (9, 8)
+}
+
+test "a move or a shuffle that names a card's face ends its being open" {
+  line = each("move B from deck to deck", "shuffle deck to B")
+  expect open_card_in("shuffle deck\n{line}\ndraw from deck to hand") is none
+}
+
+test "a shuffle opens no card that it chooses by position, and no lone card that's left" {
+  order = each("all", "@4 @2 @1", "bottom 3", "D C B")
+  expect open_card_in("shuffle deck to {order}\ndraw 4 from deck to hand") is none
+  expect open_card_in("shuffle deck\nshuffle deck to {order}\ndraw 4 from deck to hand") == (8, 6)
+}
+
+test "the last shuffle that left the card open is blamed" {
+  expect open_card_in("shuffle deck\n\nshuffle deck to A\nshuffle hand\ndraw 2 from deck to hand")
+    == (10, 8)
+}
+
 const plain_record = """
   seats ann bob # two
   zone deck
