@@ -2,6 +2,7 @@
 // The real code gets only that record's text, and is judged by the text of its streams.
 import random
 import ./events { Event }
+import ./lines { BadInput }
 import ./record
 import ./stream
 
@@ -36,15 +37,23 @@ data Game { seed: u8, actions: List<Action> }
 
 // `knows` has the seats that could point at this card and name it, and `seen_by` those that ever
 // saw it. `lost_by` has a seat once for each shuffle in which that seat lost track of it.
+// `opened_at` is the line of the shuffle that would leave it open in a record with no seed.
 data ModelCard {
   id: Int,
   face: Text,
   knows: Set<Seat> = Set(),
   seen_by: Set<Seat> = Set(),
   lost_by: List<Seat> = [],
+  opened_at: Int? = none,
 }
 
-data Model { piles: List<List<ModelCard>>, rng: random.Rng, record: Text }
+// `refusal` is the first line that a record with no seed can't have.
+data Model {
+  piles: List<List<ModelCard>>,
+  rng: random.Rng,
+  record: Text,
+  refusal: BadInput? = none,
+}
 
 const dealt: List<Area> = [:deck, :deck, :deck, :deck, :deck, :aside, :aside, :ann_hand, :bob_hand]
 const distinct_faces: List<Text> = ["FA", "FB", "FC", "FD", "FE", "FF", "FG", "FH", "FI"]
@@ -86,32 +95,41 @@ fn Model.look_around(edit self) {
   }
 }
 
-// Returns the chosen cards and the record's words for them, or none if there's no card to list.
-fn choose(pile: [ModelCard], choice: Choice) -> (List<ModelCard>, Text)? {
+// The cards that a line chooses, the record's words for them, and the ids of those that it names by
+// their faces.
+data Chosen { cards: List<ModelCard>, words: Text, by_face: List<Int> = [] }
+
+// Returns none if there's no card to list.
+fn choose(pile: [ModelCard], choice: Choice) -> Chosen? {
   match choice {
-    :every_card => (pile, "all")
+    :every_card => Chosen { cards: pile, words: "all" }
     :top(n) => run_of("top", pile.first_items(n % (pile.size + 1)))
     :bottom(n) => run_of("bottom", pile.last_items(n % (pile.size + 1)))
     :listed(_) if pile.is_empty() => none
     :listed(picks) => {
       var left = copy pile, chosen = List<ModelCard>(), names = List<Text>()
+      var by_face = List<Int>()
       for pick in picks.first_items(pile.size) {
         at = pick.depth % left.size
         is_first_copy = not left[..at].any(other => other.face == left[at].face)
         card = left.remove(at)
-        names.push(
-          if pick.is_by_face and is_first_copy { card.face } else { "@{depth_of(card, pile) + 1}" }
-        )
+        if pick.is_by_face and is_first_copy {
+          names.push(card.face)
+          by_face.push(card.id)
+        } else {
+          names.push("@{depth_of(card, pile) + 1}")
+        }
+
         chosen.push(card)
       }
 
-      (chosen, names.join(" "))
+      Chosen { cards: chosen, words: names.join(" "), by_face }
     }
   }
 }
 
-fn run_of(end: Str, cards: [ModelCard]) -> (List<ModelCard>, Text) {
-  (cards, if cards.size == 1 { "{end}" } else { "{end} {cards.size}" })
+fn run_of(end: Str, cards: [ModelCard]) -> Chosen {
+  Chosen { cards, words: if cards.size == 1 { "{end}" } else { "{end} {cards.size}" } }
 }
 
 fn depth_of(card: ModelCard, pile: [ModelCard]) -> Size {
@@ -122,7 +140,7 @@ fn depth_of(card: ModelCard, pile: [ModelCard]) -> Size {
 fn Model.play(edit self, action: Action) -> Bool {
   match action {
     :move(choice, from, to, landing) => {
-      some((cards, words)) = choose(@piles[Int(from)], choice) else return false
+      chosen = choose(@piles[Int(from)], choice) else return false
       positions = max(@piles[Int(to)].size + if from == to { 0 } else { 1 }, 1)
       depth = if landing is :position(n) { n % positions } else { 0 }
       ending = match landing {
@@ -132,25 +150,30 @@ fn Model.play(edit self, action: Action) -> Bool {
         :position(_) => " at @{depth + 1}"
       }
 
-      @record.add("move {words} from {from.name} to {to.name}{ending}\n")
-      for card in cards {
+      @record.add("move {chosen.words} from {from.name} to {to.name}{ending}\n")
+      @judge(chosen, from, to)
+      for card in chosen.cards {
         @piles[Int(from)].retain(other => other.id != card.id)
         edit target = @piles[Int(to)]
         target.insert(if landing is :bottom { target.size } else { depth }, card)
       }
+
+      @close(to, chosen.by_face)
     }
     :draw(from, count, to) => {
       drawn = count % (@piles[Int(from)].size + 1)
       @record.add("draw {drawn} from {from.name} to {to.name}\n")
+      @judge(run_of("top", @piles[Int(from)][..drawn]), from, to)
       packet = @piles[Int(from)][..drawn].reversed()
       @piles[Int(from)].remove_range(0, drawn)
       @piles[Int(to)] = packet + @piles[Int(to)]
     }
     :show(choice, area, audience) => {
-      some((cards, words)) = choose(@piles[Int(area)], choice) else return false
+      chosen = choose(@piles[Int(area)], choice) else return false
       names = if audience is :only(seats) { seats.map(seat => seat.name).join(", ") } else { "all" }
-      @record.add("reveal {words} in {area.name} to {names}\n")
-      for card in cards {
+      @record.add("reveal {chosen.words} in {area.name} to {names}\n")
+      @judge(chosen, area, none)
+      for card in chosen.cards {
         depth = depth_of(card, @piles[Int(area)])
         for seat in Seat.all {
           if audience.has(seat) { @piles[Int(area)][depth].show(seat) }
@@ -165,16 +188,47 @@ fn Model.play(edit self, action: Action) -> Bool {
       @end_shuffle(area, order.map(at => @piles[Int(area)][at]))
     }
     :open_shuffle(area, on_top) => {
-      some((named, words)) = choose(@piles[Int(area)], on_top else :top(0)) else return false
-      @record.add("shuffle {area.name}{if on_top is none { "" } else { " to {words}" }}\n")
-      var rest = @piles[Int(area)].filter(card => not named.any(other => other.id == card.id))
+      named = choose(@piles[Int(area)], on_top else :top(0)) else return false
+      @record.add("shuffle {area.name}{if on_top is none { "" } else { " to {named.words}" }}\n")
+      var rest = @piles[Int(area)].filter(card => not named.cards.any(other => other.id == card.id))
       @rng.shuffle(edit rest)
-      @end_shuffle(area, named + rest)
+      if rest.size >= 2 {
+        for edit card in rest { card.opened_at = @last_line() }
+      }
+
+      @end_shuffle(area, named.cards + rest)
+      @close(area, named.by_face)
     }
   }
 
   @look_around()
   true
+}
+
+fn Model.last_line(self) -> Int { @record.count("\n") }
+
+// Notes whether the last line needs a seed. `to` is none if that line reveals the cards.
+fn Model.judge(edit self, chosen: Chosen, from: Area, to: Area?) {
+  needs_no_face = if from.viewers.is_empty() {
+    to is some(target) and target.viewers.is_empty()
+  } else {
+    chosen.words == "all"
+  }
+
+  for card in chosen.cards {
+    shuffle = card.opened_at else continue
+    if needs_no_face or chosen.by_face.has(card.id) or @refusal is not none { continue }
+    place = "@{depth_of(card, @piles[Int(from)]) + 1} in {from.name}"
+    advice = "name the card by its face or add a 'seed' line to the setup"
+    message = "the shuffle on line {shuffle} left the card at {place} open, so {advice}"
+    @refusal = BadInput { line: @last_line(), message }
+  }
+}
+
+fn Model.close(edit self, area: Area, ids: [Int]) {
+  for edit card in @piles[Int(area)] {
+    if ids.has(card.id) { card.opened_at = none }
+  }
 }
 
 fn Audience.has(self, seat: Seat) -> Bool {
@@ -350,4 +404,58 @@ test "a card keeps its handle until a hidden shuffle, and no handle is used agai
 test "later moves only add to a stream" (before: Game, after: List<Action>, seat: Seat) {
   so_far = final_model(distinct_faces, before).stream(seat)
   expect final_model(distinct_faces, before.followed_by(after)).stream(seat).starts_with(so_far)
+}
+
+// The record of a model with seed 0, with another line in place of its `seed` line.
+fn Model.record_with(self, line: Str) -> Text { @record.replace("seed 0", line) }
+
+test "with no seed, a line is refused just when it breaks the rule on open cards" (
+  shuffled: List<Area>,
+  actions: List<Action>,
+  has_copies: Bool,
+) {
+  var model = Model.new(if has_copies { repeated_faces } else { distinct_faces }, 0)
+  for action in shuffled.map(area => Action.open_shuffle(area, none)) + actions {
+    var next = copy model
+    if not next.play(action) { continue }
+    if next.refusal is some(refusal) {
+      expect record.parse(next.record_with("")) fails BadInput(e) and e == refusal
+    } else {
+      expect record.parse(next.record_with("")).play == record.parse(next.record).play
+      model = next
+    }
+  }
+}
+
+// Each face that the seat is sent, with its move. The order within a move is left out.
+fn faces_sent(session: record.Session, seat: Seat) -> List<(Int, Text)> {
+  var move = 0, faces = List<(Int, Text)>()
+  for message in stream.split(session, seat.name).messages {
+    if message.face is some(face) { faces.push((move, face)) }
+    if message.event is :end(_) { move += 1 }
+  }
+
+  faces.sorted()
+}
+
+// This doesn't use the model's rule: it keeps whichever lines the real code accepts.
+test "with no seed, no seat is sent a face that another deal would change" (actions: List<Action>) {
+  var model = Model.new(distinct_faces, 0)
+  for action in [Action.open_shuffle(:deck, none)] + actions {
+    // Taking a card out by its face closes a gap, whose place is still up to seed 0.
+    if action is :move(:listed(picks), _, _, _) and picks.any(pick => pick.is_by_face) { continue }
+    var next = copy model
+    if not next.play(action) { continue }
+    _ = record.parse(next.record_with("")) catch _ { continue }
+    model = next
+  }
+
+  session = record.parse(model.record_with(""))
+  for seed in 1..=5 {
+    // Another deal may have burned a card that a later line asks for.
+    dealt_again = record.parse(model.record_with("seed {seed}")) catch _ { continue }
+    for seat in Seat.all {
+      expect faces_sent(dealt_again, seat) == faces_sent(session, seat)
+    }
+  }
 }
