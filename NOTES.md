@@ -1,9 +1,7 @@
 # Notes
 
 ## Open questions about the spec
-- **May the tool fill in what a record leaves open?** Here it does, with no warning. The seed orders
-  the cards that a shuffle doesn't name, so a seat can draw a face that it never drew in the playtest.
-  The alternative is to refuse such a record, unless it has a `seed` line.
+None.
 
 ## Rules that must always hold
 1. My stream never contains a face that I wasn't shown.
@@ -12,6 +10,8 @@
 4. I can't follow a card through a shuffle of a zone that I can't see.
 5. My view never shows a wrong face, and never forgets one that I could have followed.
 6. A record with a mistake in it changes none of my streams.
+7. Without a `seed` line, no open card leaves a zone that nobody sees for one that a seat sees, or is
+   revealed there, unless that line names its face.
 
 ## Other rules
 - To swap two cards is to exchange their names on every line. To swap just one of several copies, a
@@ -34,9 +34,13 @@
   that's a curly double quote, an unusual space such as a no-break one, or an invisible character that
   starts a word. Only LF or CR LF ends a line, and any other line break in a line is a mistake.
 - The names of all zones, and who sees each, are in every stream. Comments and the seed are in none.
-- The seed is 0 unless it's given, so a record always gives the same streams. If there are several
-  `seed` lines, the last counts. All shuffles draw on it in turn, so naming more or fewer cards in one
-  can change how later ones fall.
+- A record always gives the same streams. If there are several `seed` lines, the last counts. All
+  shuffles draw on the seed in turn, so naming more or fewer cards in one can change how later ones
+  fall.
+- A face names one card. In `move Ace @2`, the card at @2 is chosen by position, even if it's an Ace.
+- A mistake about open cards gives the first such card that the line chooses, and the last shuffle in
+  which that card was one of two or more unnamed. An open card that's the only one that a later shuffle
+  leaves unnamed stays open, and the earlier shuffle is still the one that's given.
 - A line that finds no cards, such as `move all` from an empty zone, still counts as a move.
 - Adding moves to a record only adds lines to its streams. So a stream that's cut off right after a
   move reads as a shorter session, and one that's cut off anywhere else is refused.

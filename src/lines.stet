@@ -8,25 +8,25 @@ pub data BadInput { line: Int?, message: Text }
 
 pub fn mistake(message: Str) -> Mistake { Mistake { message } }
 
-// Passes each line to `handle`, and adds the line's number to any mistake.
-pub fn each_line(input: [u8], handle: fn(Str) fails Mistake) {
+// Passes each line to `handle` with its number, and adds that number to any mistake.
+pub fn each_line(input: [u8], handle: fn(Int, Str) fails Mistake) {
   var number = 0
   for line in (input.strip_prefix("\u{feff}") else input).split('\n') {
     number += 1
     text = line.utf8() else fail BadInput { line: number, message: "the line isn't UTF-8" }
     if text.is_blank() { continue }
-    handle(text.trim()) catch e { fail BadInput { line: number, message: e.message } }
+    handle(number, text.trim()) catch e { fail BadInput { line: number, message: e.message } }
   }
 }
 
 test "blank lines are skipped but counted, and line endings and a byte-order mark are dropped" {
-  var seen = List<Text>()
-  expect each_line("\u{feff}a\r\n\nb\nstop\nc", line => {
+  var seen = List<(Int, Text)>()
+  expect each_line("\u{feff}a\r\n\nb\nstop\nc", (number, line) => {
     if line == "stop" { fail mistake("stopped") }
-    seen.push(line)
+    seen.push((number, line))
   }) fails BadInput { line: 4, message: "stopped" }
 
-  expect seen == ["a", "b"]
+  expect seen == [(1, "a"), (3, "b")]
 }
 
-expect each_line([0xff], _ => {}) fails BadInput { line: 1, message: "the line isn't UTF-8" }
+expect each_line([0xff], (_, _) => {}) fails BadInput { line: 1, message: "the line isn't UTF-8" }

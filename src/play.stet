@@ -14,6 +14,8 @@ pub type Card = distinct Int
 // The seats in `seen_by` see the face of every card in the zone.
 pub data Zone { name: Name, seen_by: List<Name> }
 
+pub fn Zone.is_seen(self) -> Bool { not @seen_by.is_empty() }
+
 pub fn Zone.is_seen_by(self, seat: Str) -> Bool { @seen_by.any(viewer => viewer == seat) }
 
 // The top card of a zone has depth 0.

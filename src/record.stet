@@ -4,6 +4,7 @@ import ./action { Action }
 import ./dealer { Dealer, Landing }
 import ./legal { cards_added, is_legal }
 import ./lines { BadInput, each_line, mistake }
+import ./open { OpenCards }
 import ./play { Card, Name, Play, Zone }
 import ./selection { Selection }
 import ./words { Words, written }
@@ -24,6 +25,7 @@ type Reader {
   zones: List<Zone> = [],
   faces: List<Name> = [],
   dealer: Dealer = Dealer.new(),
+  open: OpenCards = OpenCards.new(),
 }
   claim @zones.size == @dealer.table.piles.size and @faces.size == cards_added(@dealer.steps)
 
@@ -40,9 +42,9 @@ table Verb | is_move: Bool {
 
 pub fn parse(input: [u8]) -> Session {
   var reader = Reader { seats: [] }
-  each_line(input, line => {
+  each_line(input, (number, line) => {
     var words = Words.of(line)
-    if not words.is_at_end() { reader.read_line(edit words) }
+    if not words.is_at_end() { reader.read_line(number, edit words) }
   })
 
   if reader.seats.is_empty() {
@@ -50,11 +52,11 @@ pub fn parse(input: [u8]) -> Session {
   }
 
   reader.dealer.end_move()
-  Reader { seats, zones, faces, dealer } = take reader
+  Reader { seats, zones, faces, dealer, .. } = take reader
   Session { play: Play { seats, zones, steps: dealer.into_steps() }, faces }
 }
 
-fn Reader.read_line(edit self, edit words: Words) {
+fn Reader.read_line(edit self, line: Int, edit words: Words) {
   if @seats.is_empty() {
     words.keyword("seats")
     @seats = read_new_seats(edit words)
@@ -69,21 +71,21 @@ fn Reader.read_line(edit self, edit words: Words) {
     match verb {
       :zone => @read_zone(edit words)
       :cards => @read_cards(edit words)
-      :seed => @dealer.set_seed(words.number() else fail words.expected("a number"))
-      :draw => @carry_out(@read_move(selection.read_draw(edit words), edit words))
-      :move => @carry_out(@read_move(selection.read(edit words), edit words))
-      :reveal => @carry_out(@read_reveal(edit words))
-      :shuffle => @carry_out(@read_shuffle(edit words))
+      :seed => @read_seed(edit words)
+      :draw => @carry_out(line, @read_move(selection.read_draw(edit words), edit words))
+      :move => @carry_out(line, @read_move(selection.read(edit words), edit words))
+      :reveal => @carry_out(line, @read_reveal(edit words))
+      :shuffle => @carry_out(line, @read_shuffle(edit words))
     }
   }
 
   words.end()
 }
 
-fn Reader.carry_out(edit self, action: Action) {
+fn Reader.carry_out(edit self, line: Int, action: Action) {
   proved require @dealer.move > 0
 
-  action.carry_out(edit @dealer, @zones, @faces)
+  action.carry_out(line, edit @dealer, edit @open, @zones, @faces)
 }
 
 fn read_verb(edit words: Words) -> Verb {
@@ -145,8 +147,15 @@ fn Reader.read_cards(edit self, edit words: Words) {
   zone = @read_zone_name(edit words)
   for face in words.names("a face") {
     @dealer.add_card(Card(@faces.size), zone)
+    @open.add_card()
     @faces.push(face)
   }
+}
+
+// seed N
+fn Reader.read_seed(edit self, edit words: Words) {
+  @dealer.set_seed(words.number() else fail words.expected("a number"))
+  @open.leave_to_seed()
 }
 
 // from ZONE to ZONE [at top | at bottom | at @N]

@@ -9,6 +9,11 @@ pub type Selection = every_card | top(Size) | bottom(Size) | listed(List<Pick>)
 // The top card has position 1.
 pub type Pick = face(Name) | position(Int)
 
+// One card that a line chooses, and where it lay before that line.
+pub data Choice { card: Card, depth: Size, way: Way }
+
+pub type Way = by_face | by_position | by_all
+
 // all | top [N] | bottom [N] | faces and positions such as @2
 pub fn read(edit words: Words) -> Selection {
   if words.eat("all") { return :every_card }
@@ -62,6 +67,23 @@ pub fn Selection.depths(self, zone: Str, pile: [Card], faces: [Name]) -> List<Si
     :top(count) => depths_from(0, count)
     :bottom(count) => depths_from(size - count, count)
     :listed(picks) => picked_depths(picks, zone, pile, faces)
+  }
+}
+
+// `depths` is what `Selection.depths` returned for this pile.
+pub fn Selection.choices(self, depths: [Size], pile: [Card]) -> List<Choice> {
+  List.filled_by(depths.size, at => Choice {
+    card: pile[depths[at]],
+    depth: depths[at],
+    way: @way(at),
+  })
+}
+
+fn Selection.way(self, at: Int) -> Way {
+  match self {
+    :every_card => :by_all
+    :listed(picks) if picks[at] is :face(_) => :by_face
+    :listed(_) | :top(_) | :bottom(_) => :by_position
   }
 }
 

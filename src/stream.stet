@@ -87,7 +87,7 @@ proof fn one_more_line(text: [u8], line: [u8]) {
 // Accepts a stream only if each message fits the view so far, and its last move is complete.
 pub fn parse(input: [u8]) -> Stream {
   var header: Header? = none, messages = List<Message>(), view = View.new(0)
-  each_line(input, line => {
+  each_line(input, (_, line) => {
     if header is none {
       first = parse_line<Header>(line, "a stream's header")
       view = View.new(first.zones.size)

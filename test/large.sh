@@ -5,6 +5,7 @@ set -eu
 
 awk 'BEGIN {
   print "seats s0 s1 s2 s3 s4 s5"
+  print "seed 0"
   print "zone deck"
   print "zone discard seen by all"
   for (seat = 0; seat < 6; seat++) print "zone hand" seat " seen by s" seat
@@ -38,3 +39,26 @@ done
 
 "$PROGRAM" log streams/s3.jsonl > story
 tail -n 1 story | grep -q '^100000: '
+
+# A session as long with no seed, in which nearly every card is open all the time.
+awk 'BEGIN {
+  print "seats s0 s1"
+  print "zone deck"
+  print "zone hand seen by s0"
+  for (card = 0; card < 1000; card++) print "cards deck card" card
+  for (turn = 0; turn < 20000; turn++) {
+    print "shuffle " (turn % 20 == 0 ? "deck" : "hand")
+    print "move card" turn % 999 " card999 from deck to hand"
+    print "shuffle hand"
+    print "reveal all in hand to s1"
+    print "move all from hand to deck"
+  }
+}' > unseeded
+
+"$PROGRAM" encode unseeded named
+echo 'draw from deck to hand' >> unseeded
+code=0
+"$PROGRAM" table unseeded > shown 2> refusal || code=$?
+test $code = 1
+test ! -s shown
+grep -qF 'unseeded:101004: the shuffle on line 101001 ' refusal
