@@ -231,6 +231,32 @@ test "decode refuses a move that isn't there, and damage anywhere in the stream"
   })
 }
 
+// Ann's stream of a card that's put into the deck and then drawn, with these ends to the two lines.
+fn drawn_card(in_deck: Str, in_hand: Str) -> Text {
+  [
+    `{"seat":"ann","zones":[{"name":"deck","seen_by":[]},{"name":"hand","seen_by":["ann"]}]}`,
+    "{`{"event":{"type":"add","card":1,"zone":0}`}{in_deck}",
+    `{"event":{"type":"end","move":0}}`,
+    "{`{"event":{"type":"move","card":1,"from":0,"to":1,"depth":0}`}{in_hand}",
+    `{"event":{"type":"end","move":1}}`,
+  ].join("\n")
+}
+
+test "a stream whose faces contradict its first line is refused" with scenarios {
+  with_tool(() => {
+    command = each("decode ann.jsonl", "decode ann.jsonl --after 0", "log ann.jsonl")
+    face_up = `,"face":"Ace"}`
+    write_file("ann.jsonl", drawn_card("}", face_up))
+    expect run_command(command).exit_code == 0
+    write_file("ann.jsonl", drawn_card(face_up, face_up))
+    expect run_command(command)
+      == refused(1, "ann.jsonl:2: there's a face, but ann isn't shown this card")
+    write_file("ann.jsonl", drawn_card("}", "}"))
+    expect run_command(command)
+      == refused(1, "ann.jsonl:4: there's no face, but ann is shown this card")
+  })
+}
+
 test "log retells a stream" with scenarios {
   with_tool(() => {
     expect run_command("encode game out") == CommandResult {}
