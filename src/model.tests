@@ -459,3 +459,17 @@ test "with no seed, no seat is sent a face that another deal would change" (acti
     }
   }
 }
+
+test "adding or removing a face on any line of a stream is refused at that line" (
+  game: Game,
+  seat: Seat,
+) {
+  lines = final_model(distinct_faces, game).stream(seat).lines().map(line => Text(line))
+  for at in 1..lines.size {
+    (event, face) = lines[at].cut_text(`,"face"`)
+    flipped = if face is none { event[..event.size - 1] + `,"face":"FA"}` } else { event + "}" }
+    var edited = copy lines
+    edited[at] = flipped
+    expect stream.parse(edited.join("\n")) fails BadInput(e) and e.line == at + 1
+  }
+}

@@ -13,7 +13,20 @@ pub data Header { seat: Name, zones: List<Zone> }
 // `face` belongs to the event's card, and is there only if the event shows it to the seat.
 pub data Message { event: Event, face: Name? }
 
-pub data Stream { header: Header, messages: List<Message> }
+pub type Stream { pub readonly header: Header, pub readonly messages: List<Message> }
+  // Whether it was made here or read from a file, its faces agree with its first line.
+  claim every message in @messages { (message.face is not none) == shows(@header, message.event) }
+
+// Whether the event's card arrives in a zone that the header says its seat sees, or is revealed to
+// that seat.
+spec fn shows(header: Header, event: Event) -> Bool {
+  match event {
+    :add(add) => add.zone < header.zones.size and header.zones[add.zone].seen_by.has(header.seat)
+    :move(move) => move.to < header.zones.size and header.zones[move.to].seen_by.has(header.seat)
+    :reveal(shown) => shown.seats.has(header.seat)
+    :reorder(_) | :shuffle(_) | :end(_) => false
+  }
+}
 
 pub Header is Json { is_saved = true }
 pub Message is Json { is_saved = true }
