@@ -1,7 +1,10 @@
 # Notes
 
 ## Open questions about the spec
-None.
+- **Should a stream's shuffles be checked against its first line too?** Here only its faces are. So a
+  stream that's edited to have a `reorder` in a zone that its seat doesn't see is accepted, and carries
+  faces that the seat did see through that shuffle. One with a `shuffle` in a zone that it sees is
+  accepted too, and turns those cards face down. `encode` writes neither.
 
 ## Rules that must always hold
 1. My stream never contains a face that I wasn't shown.
@@ -12,6 +15,7 @@ None.
 6. A record with a mistake in it changes none of my streams.
 7. Without a `seed` line, no open card leaves a zone that nobody sees for one that a seat sees, or is
    revealed there, unless that line names its face.
+8. `decode` and `log` never show a face that the stream's first line says its seat couldn't have seen.
 
 ## Other rules
 - To swap two cards is to exchange their names on every line. To swap just one of several copies, a
@@ -44,7 +48,6 @@ None.
 - A line that finds no cards, such as `move all` from an empty zone, still counts as a move.
 - Adding moves to a record only adds lines to its streams. So a stream that's cut off right after a
   move reads as a shorter session, and one that's cut off anywhere else is refused.
-- A stream has no checksum, so an edit that leaves it consistent isn't noticed.
 - `encode` creates its folder, replaces the seats' streams one whole file at a time, and leaves other
   files alone. If it fails partway, some seats may still have their old streams. It refuses to
   replace the file that it was given as RECORD, or one with the same contents. It can't tell where a

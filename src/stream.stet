@@ -7,6 +7,7 @@ import ./play { Card, Name, Zone }
 import ./record { Session }
 import ./sight { can_see, card_of, is_shown, sightings }
 import ./view { View }
+import ./words { written }
 
 pub data Header { seat: Name, zones: List<Zone> }
 
@@ -97,18 +98,24 @@ proof fn one_more_line(text: [u8], line: [u8]) {
   if not text.is_empty() { prove text == text[..text.size - 1] + ['\n'] + [] }
 }
 
-// Accepts a stream only if each message fits the view so far, and its last move is complete.
+// Accepts a stream only if each message fits the header and the view so far, and its last move is
+// complete.
 pub fn parse(input: [u8]) -> Stream {
   var header: Header? = none, messages = List<Message>(), view = View.new(0)
   each_line(input, (_, line) => {
-    if header is none {
+    invariant every message in messages {
+      header is some(first) and (message.face is not none) == shows(first, message.event)
+    }
+
+    if header is some(first) {
+      message = parse_line<Message>(line, "a message")
+      view.apply(message.event, message.face)
+      first.check_face(message)
+      messages.push(message)
+    } else {
       first = parse_line<Header>(line, "a stream's header")
       view = View.new(first.zones.size)
       header = first
-    } else {
-      message = parse_line<Message>(line, "a message")
-      view.apply(message.event, message.face)
-      messages.push(message)
     }
   })
 
@@ -118,6 +125,26 @@ pub fn parse(input: [u8]) -> Stream {
   }
 
   Stream { header: complete, messages }
+}
+
+// The view has already checked that the message's zones are there.
+fn Header.check_face(self, message: Message) {
+  claim succeeds == ((message.face is not none) == shows(self, message.event))
+
+  is_due = match message.event {
+    :add(add) => @zones[add.zone].is_seen_by(@seat)
+    :move(move) => @zones[move.to].is_seen_by(@seat)
+    :reveal(shown) => shown.seats.has(@seat)
+    :reorder(_) | :shuffle(_) | :end(_) => false
+  }
+
+  if message.face is none and is_due {
+    fail mistake("there's no face, but {written(@seat)} is shown this card")
+  }
+
+  if message.face is not none and not is_due {
+    fail mistake("there's a face, but {written(@seat)} isn't shown this card")
+  }
 }
 
 fn parse_line<T: Json + Owned>(line: Str, what: Str) -> T {
