@@ -2,8 +2,9 @@
 // session, which they do by choosing cards.
 import ./dealer { Dealer, Landing }
 import ./open { OpenCards }
-import ./play { Name, Zone }
+import ./play { Card, Name, Step, Zone }
 import ./selection { Selection, exchange_picks_the_same, exchanged }
+import ./sight { card_of }
 import ./words { written }
 
 // `chosen` is the cards of `zone` that the line names.
@@ -13,6 +14,20 @@ pub type Effect =
   | move(target: Size, landing: Landing)
   | reveal(seats: List<Name>)
   | shuffle  // The chosen cards end up on top.
+
+// Whether the step takes a card from a zone that nobody sees to one that a seat sees, or reveals it
+// there.
+spec fn uncovers(step: Step, zones: [Zone]) -> Bool {
+  match step {
+    :move(from, to) => is_unseen(from.zone, zones) and not is_unseen(to.zone, zones)
+    :reveal(at, _) => is_unseen(at.zone, zones)
+    :add(_, _) | :shuffle(_, _) | :end_move(_) => false
+  }
+}
+
+spec fn is_unseen(zone: Size, zones: [Zone]) -> Bool {
+  zone < zones.size and zones[zone].seen_by.is_empty()
+}
 
 // `faces` is indexed by Card.
 pub fn Action.carry_out(
@@ -24,7 +39,44 @@ pub fn Action.carry_out(
   faces: [Name],
 ) {
   proved require dealer.move > 0
-  claim dealer.continues(old dealer)
+  claim dealer.continues(old dealer) and open.has_seed == old open.has_seed
+
+  // No step uncovers an open card, unless the line names that card's face.
+  claim if succeeds {
+    every at in (old dealer.steps.size)..dealer.steps.size {
+      if uncovers(dealer.steps[at], zones)
+          and card_of(dealer.table.piles.size, dealer.steps[..at + 1]) is some(card)
+          and (old open).has(card) {
+        @chosen.names(faces.get(Int(card)))
+      }
+    }
+  }
+
+  // In a zone that some seat sees, an open card is only taken by its face or by `all`.
+  claim if succeeds and not is_unseen(@zone, zones) and @chosen is not :every_card {
+    every at in (old dealer.steps.size)..dealer.steps.size {
+      if card_of(dealer.table.piles.size, dealer.steps[..at + 1]) is some(card)
+          and (old open).has(card) {
+        @chosen.names(faces.get(Int(card)))
+      }
+    }
+  }
+
+  // A card stays open until a move or a shuffle names its face.
+  claim every card: Card {
+    if (old open).has(card) and not open.has(card) {
+      @effect is not :reveal(_) and @chosen.names(faces.get(Int(card)))
+    }
+  }
+
+  // With no seed, the cards that a shuffle doesn't choose are open, if there are two or more.
+  claim if succeeds and @effect is :shuffle and not open.has_seed {
+    pile = dealer.table.piles[@zone]
+    count = @chosen.count(pile.size)
+    if pile.size - count >= 2 {
+      every card in pile[count..] { open.has(card) }
+    }
+  }
 
   source = zones[@zone]
   depths = @chosen.depths(written(source.name), dealer.table.piles[@zone], faces)
@@ -99,5 +151,13 @@ pub proof fn exchanging_names_changes_no_step(
       a,
       b,
     )
+
+    pile = dealer.table.piles[action.zone]
+    if action.zone < zones.size
+        and action.chosen.depths(written(zones[action.zone].name), pile, faces) returns depths
+        and action.chosen.choices(depths, pile) returns choices
+        and other.chosen.choices(depths, pile) returns other_choices {
+      prove other_choices == choices
+    }
   }
 }

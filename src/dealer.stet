@@ -5,7 +5,8 @@ import ./legal {
   a_zone_can_be_added, are_depths, can_come_next, cards_added, is_legal, moves_ended,
 }
 import ./lines { mistake }
-import ./play { Card, Name, Place, Step, Table, piles_after }
+import ./play { Card, Name, Place, Step, Table, card_in, piles_after }
+import ./sight { card_of }
 
 // Where a card goes in its new zone. The top is position 1.
 pub type Landing = position(Int) | bottom
@@ -24,6 +25,27 @@ pub spec fn Dealer.continues(self, before: Dealer) -> Bool {
   @table.piles.size == before.table.piles.size
     and cards_added(@steps) == cards_added(before.steps)
     and @move == before.move
+}
+
+// Whether the dealer has since taken one step for each of these depths of `zone`, about the card
+// that lay there before. The steps move the cards to `target`, or reveal them if that's none.
+pub spec fn Dealer.has_handled(
+  self,
+  before: Dealer,
+  zone: Size,
+  depths: [Size],
+  target: Size?,
+) -> Bool {
+  first = before.steps.size
+  @steps.size == first + depths.size and every at in first..@steps.size {
+    card_of(before.table.piles.size, @steps[..at + 1])
+        == card_in(before.table.piles, Place { zone, depth: depths[at - first] })
+      and match @steps[at] {
+        :move(from, to) => from.zone == zone and target == to.zone
+        :reveal(place, _) => place.zone == zone and target is none
+        else => false
+      }
+  }
 }
 
 pub fn Dealer.new() -> Dealer {
@@ -60,9 +82,12 @@ pub fn Dealer.move_cards(
 ) {
   proved require @move > 0
   claim @continues(old self)
+  claim if succeeds { @has_handled(old self, source, depths, target) }
 
   cards = depths.map(depth => @table.piles[source][depth])
-  for card in cards {
+  for at, card in cards {
+    invariant @continues(old self) and @has_handled(old self, source, depths[..at], target)
+
     depth = @table.piles[source].find(card) else panic("each card is chosen only once")
     others = @table.piles[target].size - (if source == target { 1 } else { 0 })
     new_depth = match landing {
@@ -79,10 +104,11 @@ pub fn Dealer.move_cards(
 pub fn Dealer.show_cards(edit self, zone: Size, depths: [Size], seats: List<Name>) {
   proved require @move > 0 and zone < @table.piles.size
   proved require every depth in depths { depth < @table.piles[zone].size }
-  claim @continues(old self)
+  claim @continues(old self) and @has_handled(old self, zone, depths, none)
 
-  for depth in depths {
+  for at, depth in depths {
     invariant @continues(old self) and @table.piles == old @table.piles
+    invariant @has_handled(old self, zone, depths[..at], none)
 
     @take_step(:reveal(Place { zone, depth }, seats))
   }
@@ -93,6 +119,7 @@ pub fn Dealer.shuffle(edit self, zone: Size, named: List<Size>) {
   proved require @move > 0 and zone < @table.piles.size
   proved require are_depths(named, @table.piles[zone].size)
   claim @continues(old self)
+  claim @steps.size == old @steps.size + 1 and @steps.last() is some(:shuffle(_, _))
 
   var rest = other_depths(named, @table.piles[zone].size)
   @rng.shuffle(edit rest)

@@ -54,10 +54,36 @@ spec fn picked(picks: [Pick], pile: [Card], faces: [Name]) -> List<Size>? {
   if chosen < pile.size and not earlier.has(chosen) { earlier + [chosen] } else { none }
 }
 
+pub spec fn Selection.names(self, face: Name?) -> Bool {
+  self is :listed(picks) and any pick in picks { pick is :face(named) and face == named }
+}
+
+// How many cards it chooses of a pile of this size.
+pub spec fn Selection.count(self, size: Int) -> Int {
+  match self {
+    :every_card => size
+    :top(count) | :bottom(count) => count
+    :listed(picks) => picks.size
+  }
+}
+
+// Whether there's a depth for each pick, and each face has found a card with that face.
+spec fn finds_faces(depths: [Size], picks: [Pick], pile: [Card], faces: [Name]) -> Bool {
+  depths.size == picks.size and every at, pick in picks {
+    if pick is :face(face) {
+      depths[at] < pile.size and faces.get(Int(pile[depths[at]])) == face
+    }
+  }
+}
+
 // Returns the depths of the chosen cards in the zone's pile, each at most once. A face means the
 // highest card with that face that hasn't been chosen yet.
 pub fn Selection.depths(self, zone: Str, pile: [Card], faces: [Name]) -> List<Size> {
-  claim if succeeds { are_depths(result, pile.size) }
+  claim if succeeds {
+    are_depths(result, pile.size) and result.size == @count(pile.size)
+  }
+
+  claim if succeeds and self is :listed(picks) { finds_faces(result, picks, pile, faces) }
 
   size = pile.size
   match self {
@@ -92,7 +118,10 @@ fn depths_from(first: Size, count: Size) -> List<Size> {
 }
 
 fn picked_depths(picks: [Pick], zone: Str, pile: [Card], faces: [Name]) -> List<Size> {
-  claim if succeeds { are_depths(result, pile.size) }
+  claim if succeeds {
+    are_depths(result, pile.size) and finds_faces(result, picks, pile, faces)
+  }
+
   claim if succeeds {
     picked(picks, pile, faces) == result
   } else {
@@ -104,6 +133,7 @@ fn picked_depths(picks: [Pick], zone: Str, pile: [Card], faces: [Name]) -> List<
   for at, pick in picks {
     invariant every depth in 0..size { is_chosen[depth] == depths.has(depth) }
     invariant picked(picks[..at], pile, faces) == depths
+    invariant finds_faces(depths, picks[..at], pile, faces)
 
     proof one_miss_is_enough(picks, at + 1, pile, faces)
 
