@@ -163,6 +163,10 @@ pub fn Stream.view_after(self, move: Size) -> View? {
   // It could only panic by running out of handles, of which there are 2^63.
   claim never panics except [View.use_handles]
 
+  // With the claim on Stream, the view has no face that the header says its seat couldn't have
+  // seen.
+  claim if succeeds and result is some(view) { has_only_sent_faces(view, @messages) }
+
   last = try @messages.find_where(message => message.event is :end(end) and end.move == move)
   replay(@header.zones.size, @messages[..last + 1])
 }
@@ -172,7 +176,16 @@ pub fn Stream.last_move(self) -> Size {
   end.move
 }
 
+spec fn has_only_sent_faces(view: View, messages: [Message]) -> Bool {
+  every pile in view.piles {
+    every card in pile {
+      card.face is none or any message in messages { message.face == card.face }
+    }
+  }
+}
+
 fn replay(zone_count: Size, messages: [Message]) -> View {
+  claim if succeeds { has_only_sent_faces(result, messages) }
   claim every session: Session, seat: Name {
     if session.play.zones.size == zone_count and are_messages(messages, session, seat) {
       succeeds and is_view(result, session, messages.size, seat)
@@ -181,6 +194,7 @@ fn replay(zone_count: Size, messages: [Message]) -> View {
 
   var view = View.new(zone_count)
   for at, message in messages {
+    invariant has_only_sent_faces(view, messages)
     invariant every session: Session, seat: Name {
       if session.play.zones.size == zone_count and are_messages(messages, session, seat) {
         is_view(view, session, at, seat)
