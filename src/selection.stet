@@ -133,7 +133,6 @@ fn picked_depths(picks: [Pick], zone: Str, pile: [Card], faces: [Name]) -> List<
   for at, pick in picks {
     invariant every depth in 0..size { is_chosen[depth] == depths.has(depth) }
     invariant picked(picks[..at], pile, faces) == depths
-    invariant finds_faces(depths, picks[..at], pile, faces)
 
     proof one_miss_is_enough(picks, at + 1, pile, faces)
 

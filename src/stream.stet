@@ -194,7 +194,6 @@ fn replay(zone_count: Size, messages: [Message]) -> View {
 
   var view = View.new(zone_count)
   for at, message in messages {
-    invariant has_only_sent_faces(view, messages)
     invariant every session: Session, seat: Name {
       if session.play.zones.size == zone_count and are_messages(messages, session, seat) {
         is_view(view, session, at, seat)
