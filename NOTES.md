@@ -1,10 +1,7 @@
 # Notes
 
 ## Open questions about the spec
-- **Should a stream's shuffles be checked against its first line too?** Here only its faces are. So a
-  stream that's edited to have a `reorder` in a zone that its seat doesn't see is accepted, and carries
-  faces that the seat did see through that shuffle. One with a `shuffle` in a zone that it sees is
-  accepted too, and turns those cards face down. `encode` writes neither.
+None.
 
 ## Rules that must always hold
 1. My stream never contains a face that I wasn't shown.
@@ -16,6 +13,11 @@
 7. Without a `seed` line, no open card leaves a zone that nobody sees for one that a seat sees, or is
    revealed there, unless that line names its face.
 8. `decode` and `log` never show a face that the stream's first line says its seat couldn't have seen.
+9. A stream is accepted only if each `shuffle` message is for two or more cards in a zone that its seat
+   doesn't see, and no `reorder` is. `decode`, `log` and `deduce` refuse the same streams.
+10. `deduce` never refuses a true list, and every face's true count in every zone lies within its
+    answer, where an omitted zone means 0.
+11. Later moves never change what a seat could work out after move N.
 
 ## Other rules
 - To swap two cards is to exchange their names on every line. To swap just one of several copies, a
@@ -52,4 +54,10 @@
   files alone. If it fails partway, some seats may still have their old streams. It refuses to
   replace the file that it was given as RECORD, or one with the same contents. It can't tell where a
   record came from if a pipeline changed it on the way.
+- `deduce` looks for trouble in this order: the stream, the list's lines, the list's counts, a move that
+  isn't there, and then the faces. Damage anywhere in the stream is refused, even after move N, but a
+  face that's only seen after move N isn't held against the list.
+- Of several faces that no marking fits, `deduce` names one that was seen but isn't listed, or else the
+  first listed one that fails on what was seen alone, or else the first that fails as it reasons.
+- A list with no lines is true of a table with no cards, and the answer is then just its title.
 - A reader that closes the output pipe ends the command with 141.
