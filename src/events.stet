@@ -32,7 +32,7 @@ pub data Shuffle { zone: Size, first: Handle }
 pub data End { move: Size }
 
 // A lone card has nothing to hide among, and cards that the seat can see don't hide at all.
-fn breaks_trail(zone: Zone, card_count: Size, seat: Name) -> Bool {
+pub fn breaks_trail(zone: Zone, card_count: Size, seat: Name) -> Bool {
   card_count >= 2 and not zone.is_seen_by(seat)
 }
 

@@ -257,6 +257,32 @@ test "a stream whose faces contradict its first line is refused" with scenarios 
   })
 }
 
+// Ann's stream of a deck whose top card is shown to her, and which is then shuffled as `event`
+// says.
+fn shuffled_deck(event: Str) -> Text {
+  [
+    `{"seat":"ann","zones":[{"name":"deck","seen_by":[]}]}`,
+    `{"event":{"type":"add","card":1,"zone":0}}`,
+    `{"event":{"type":"add","card":2,"zone":0}}`,
+    `{"event":{"type":"end","move":0}}`,
+    `{"event":{"type":"reveal","card":1,"zone":0,"seats":["ann"]},"face":"Ace"}`,
+    `{"event":{"type":"end","move":1}}`,
+    "\{\"event\":{event}}",
+    `{"event":{"type":"end","move":2}}`,
+  ].join("\n")
+}
+
+test "a stream that follows a card through a hidden shuffle is refused" with scenarios {
+  with_tool(() => {
+    command = each("decode ann.jsonl", "decode ann.jsonl --after 0", "log ann.jsonl")
+    write_file("ann.jsonl", shuffled_deck(`{"type":"shuffle","zone":0,"first":3}`))
+    expect run_command(command).exit_code == 0
+    write_file("ann.jsonl", shuffled_deck(`{"type":"reorder","zone":0,"cards":[2,1]}`))
+    expect run_command(command)
+      == refused(1, "ann.jsonl:7: the handles are kept, but ann can't follow this shuffle")
+  })
+}
+
 test "log retells a stream" with scenarios {
   with_tool(() => {
     expect run_command("encode game out") == CommandResult {}

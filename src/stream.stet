@@ -1,6 +1,6 @@
 // One seat's stream: a line of JSON for the header, and then one for each message.
 import json { Json }
-import ./events { Event, watch }
+import ./events { Event, breaks_trail, watch }
 import ./knowledge { is_message, is_view }
 import ./lines { BadInput, each_line, mistake }
 import ./play { Card, Name, Zone }
@@ -111,6 +111,7 @@ pub fn parse(input: [u8]) -> Stream {
       message = parse_line<Message>(line, "a message")
       view.apply(message.event, message.face)
       first.check_face(message)
+      first.check_shuffle(message.event, view)
       messages.push(message)
     } else {
       first = parse_line<Header>(line, "a stream's header")
@@ -145,6 +146,21 @@ fn Header.check_face(self, message: Message) {
   if message.face is not none and not is_due {
     fail mistake("there's a face, but {written(@seat)} isn't shown this card")
   }
+}
+
+// The view has already taken the event, so its zone is there. A shuffle changes no count.
+fn Header.check_shuffle(self, event: Event, view: View) {
+  match event {
+    :shuffle(shuffle) if not @hides(shuffle.zone, view) =>
+      fail mistake("the handles are new, but {written(@seat)} can follow this shuffle")
+    :reorder(reorder) if @hides(reorder.zone, view) =>
+      fail mistake("the handles are kept, but {written(@seat)} can't follow this shuffle")
+    else => {}
+  }
+}
+
+fn Header.hides(self, zone: Size, view: View) -> Bool {
+  breaks_trail(@zones[zone], view.piles[zone].size, @seat)
 }
 
 fn parse_line<T: Json + Owned>(line: Str, what: Str) -> T {

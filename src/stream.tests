@@ -77,6 +77,29 @@ test "a message that doesn't fit the view is refused" {
     == "11: #3 was King, and now it's Ace"
 }
 
+test "a shuffle gives new handles just to two or more cards that the seat doesn't see" {
+  count = each(0..=3)
+  viewer = each("ann", "bob")
+  cards = "cards pile Ace\n".repeat(count)
+  session = record.parse("seats ann bob\nzone pile seen by {viewer}\n{cards}shuffle pile to all")
+  sent = split(session, "ann")
+  expect parse(sent.text()) == sent
+
+  kept = List.filled_by(count, depth => events.Handle(depth + 1))
+  reorder = json.encode(Event.reorder(events.Reorder { zone: 0, cards: kept }))
+  shuffle = json.encode(Event.shuffle(events.Shuffle { zone: 0, first: events.Handle(count + 1) }))
+  (edited, message) = if count >= 2 and viewer == "bob" {
+    (
+      sent.text().replace(shuffle, reorder),
+      "the handles are kept, but ann can't follow this shuffle",
+    )
+  } else {
+    (sent.text().replace(reorder, shuffle), "the handles are new, but ann can follow this shuffle")
+  }
+
+  expect parse(edited) fails BadInput(e) and e == BadInput { line: count + 3, message }
+}
+
 test "text that isn't a stream is refused" {
   expect parse("") fails BadInput { line: none, message: "the stream is empty" }
   expect damage(`"seat"`, `"chair"`).starts_with("1: this isn't a stream's header: ")
