@@ -5,7 +5,7 @@ import ./network { Network }
 // How many copies of the face go along each route. As many leave each node as arrive, since copies
 // are only ever added around a loop. It fits if each route has at least its known copies, and no
 // more than it has room for.
-pub type Marking { face: Size, pub readonly copies: List<Int> }
+pub type Marking { pub readonly face: Size, pub readonly copies: List<Int> }
 
 // This has no copies anywhere, so it has yet to be fitted.
 pub fn Marking.new(network: Network, face: Size) -> Marking {
