@@ -1,6 +1,7 @@
 // Lays out a table of cards for a person to read.
 import unicode
-import ./play { Table }
+import ./play { Name, Table, Zone }
+import ./reasoning { Range }
 import ./record { Session }
 import ./stream { Header }
 import ./view { View, ViewCard }
@@ -22,6 +23,23 @@ pub fn seat_view(header: Header, view: View, move: Size) -> Text {
   })
 
   "{header.seat}'s view {moment(move)}\n{zone_table(rows)}"
+}
+
+// `ranges` has a row for each face, with a range for each zone.
+pub fn deductions(header: Header, faces: [Name], ranges: [List<Range>], move: Size) -> Text {
+  rows = List.filled_by(faces.size, face => face_row(faces[face], header.zones, ranges[face]))
+  "{header.seat}'s deductions {moment(move)}\n{unicode.format_table(rows, [])}"
+}
+
+fn face_row(face: Name, zones: [Zone], ranges: [Range]) -> List<Text> {
+  var places = List<Text>()
+  for zone, range in ranges {
+    if range.most == 0 { continue }
+    count = if range.least == range.most { "{range.most}" } else { "{range.least}-{range.most}" }
+    places.push("{written(zones[zone].name)} {count}")
+  }
+
+  [written(face), places.join(", ")]
 }
 
 // Three or more unknown cards whose handles count up share one label, as in "#4-#9".

@@ -2,7 +2,9 @@
 import cli
 import io
 import system
+import ./deduction
 import ./display
+import ./inventory
 import ./lines { BadInput }
 import ./record
 import ./story
@@ -14,7 +16,9 @@ type Command =
   | encode(record: cli.FileOrDash, folder: cli.File)
   | decode(stream: cli.FileOrDash, When)  // print a seat's view of the table
   | log(stream: cli.FileOrDash)           // retell a seat's stream, move by move
-  | table(record: cli.FileOrDash, When)   // print the true table
+  // say where a seat can work out that each face is, given the rulebook's list of cards
+  | deduce(stream: cli.FileOrDash, list: cli.FileOrDash, When)
+  | table(record: cli.FileOrDash, When)  // print the true table
 
 data When {
   after: Size?,  // after move N, where 0 is the setup (default: the last move)
@@ -48,6 +52,7 @@ fn run(command: Command) {
     :encode(file, folder) => encode(file, folder.path())
     :decode(file, when) => print(seat_view(load(file, stream.parse), when))
     :log(file) => print(seat_story(load(file, stream.parse)))
+    :deduce(file, list, when) => print(seat_deductions(file, list, when))
     :table(file, when) => print(true_table(load(file, record.parse), when))
   }
 }
@@ -109,6 +114,20 @@ fn seat_story(received: Stream) -> Text {
   story.tell(received) catch _ { panic("a stream is checked as it's read") }
 }
 
+fn seat_deductions(file: cli.FileOrDash, list: cli.FileOrDash, when: When) -> Text {
+  if file.path() is none and list.path() is none {
+    fail Failure { fault: :bad_request, message: "STREAM and LIST can't both be standard input" }
+  }
+
+  received = load(file, stream.parse)
+  listed =
+    load(list, input => inventory.parse(input, received.header.zones, received.start_counts()))
+  move = when.after else received.last_move()
+  found = deduction.deduce(received, listed, move) catch e { fail bad_input(list, e) }
+  ranges = found else fail no_such_move(move, received.last_move())
+  display.deductions(received.header, listed.faces, ranges, move)
+}
+
 fn true_table(session: record.Session, when: When) -> Text {
   move = when.after else session.play.last_move()
   table = session.play.table_after(move) else fail no_such_move(move, session.play.last_move())
@@ -134,11 +153,13 @@ fn parse_input<T: Owned>(
   input: [u8],
   parse: fn([u8]) -> T fails BadInput,
 ) -> T {
-  parse(input) catch e {
-    name = if file.path() is none { "standard input" } else { file.text() }
-    place = if e.line is some(line) { "{name}:{line}" } else { "{name}" }
-    fail Failure { fault: :bad_input, message: "{place}: {e.message}" }
-  }
+  parse(input) catch e { fail bad_input(file, e) }
+}
+
+fn bad_input(file: cli.FileOrDash, e: BadInput) -> Failure {
+  name = if file.path() is none { "standard input" } else { file.text() }
+  place = if e.line is some(line) { "{name}:{line}" } else { "{name}" }
+  Failure { fault: :bad_input, message: "{place}: {e.message}" }
 }
 
 fn print(text: Str) {

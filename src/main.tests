@@ -242,9 +242,21 @@ fn drawn_card(in_deck: Str, in_hand: Str) -> Text {
   ].join("\n")
 }
 
+// Each command that reads the stream in ann.jsonl.
+fn reading_command() -> Text {
+  each(
+    "decode ann.jsonl",
+    "decode ann.jsonl --after 0",
+    "log ann.jsonl",
+    "deduce ann.jsonl box",
+    "deduce ann.jsonl box --after 0",
+  )
+}
+
 test "a stream whose faces contradict its first line is refused" with scenarios {
   with_tool(() => {
-    command = each("decode ann.jsonl", "decode ann.jsonl --after 0", "log ann.jsonl")
+    write_file("box", "Ace in deck")
+    command = reading_command()
     face_up = `,"face":"Ace"}`
     write_file("ann.jsonl", drawn_card("}", face_up))
     expect run_command(command).exit_code == 0
@@ -274,7 +286,8 @@ fn shuffled_deck(event: Str) -> Text {
 
 test "a stream that follows a card through a hidden shuffle is refused" with scenarios {
   with_tool(() => {
-    command = each("decode ann.jsonl", "decode ann.jsonl --after 0", "log ann.jsonl")
+    write_file("box", "Ace King in deck")
+    command = reading_command()
     write_file("ann.jsonl", shuffled_deck(`{"type":"shuffle","zone":0,"first":3}`))
     expect run_command(command).exit_code == 0
     write_file("ann.jsonl", shuffled_deck(`{"type":"reorder","zone":0,"cards":[2,1]}`))
@@ -300,6 +313,159 @@ test "log retells a stream" with scenarios {
       9: bob-hand is shuffled, so #15, #12 Baron become #21, #22 in some order
       10: #22 goes from bob-hand to deck at @6
       """)
+  })
+}
+
+const example_list: [u8] = embed "../examples/courtiers-list.txt"
+
+test "deduce says where each face can be after any move" with scenarios {
+  with_tool(() => {
+    expect run_command("encode game out") == CommandResult {}
+    write_file("box", example_list)
+    expect run_command("deduce out/ann.jsonl box --after 9") == printed("""
+      ann's deductions after move 9
+      Guard             deck 1-3, bob-hand 0-1, cy-hand 0-1
+      Priest            discard 1
+      Baron             bob-hand 1
+      Maid              deck 0-1, bob-hand 0-1, cy-hand 0-1
+      Prince            deck 0-1, bob-hand 0-1, cy-hand 0-1
+      King              ann-hand 1
+      Countess          deck 0-1, bob-hand 0-1, cy-hand 0-1
+      "Crown Princess"  deck 0-1, bob-hand 0-1, cy-hand 0-1
+      """)
+    expect run_command("deduce out/ann.jsonl -", input: example_list) == printed("""
+      ann's deductions after move 10
+      Guard             deck 1-3, bob-hand 0-1, cy-hand 0-1
+      Priest            discard 1
+      Baron             deck 0-1, bob-hand 0-1
+      Maid              deck 0-1, bob-hand 0-1, cy-hand 0-1
+      Prince            deck 0-1, bob-hand 0-1, cy-hand 0-1
+      King              ann-hand 1
+      Countess          deck 0-1, bob-hand 0-1, cy-hand 0-1
+      "Crown Princess"  deck 0-1, bob-hand 0-1, cy-hand 0-1
+      """)
+  })
+}
+
+// Runs deduce on Ann's stream of a record for her, Bob and Cy, with the list in the file box.txt.
+fn deduced(lines: Str, list: Str, options: Str = "") -> CommandResult {
+  write_file("box.txt", list)
+  sent = stream.split(record.parse("seats ann bob cy\n{lines}"), "ann").text()
+  run_command("deduce - box.txt {options}".trim(), input: sent)
+}
+
+test "when Bob mixes the Baron with one card and plays a Maid, his last card is the Baron"
+    with scenarios {
+  with_tool(() => {
+    game = """
+      zone deck
+      zone bob-hand seen by bob
+      zone discard seen by all
+      cards deck Guard Guard Baron Maid King
+      shuffle deck to Baron Maid
+      draw from deck to bob-hand
+      reveal all in bob-hand to ann
+      draw from deck to bob-hand
+      shuffle bob-hand
+      move Maid from bob-hand to discard
+      """
+    expect deduced(game, "Guard Guard Baron Maid King in deck") == printed("""
+      ann's deductions after move 6
+      Guard  deck 2
+      Baron  bob-hand 1
+      Maid   discard 1
+      King   deck 1
+      """)
+  })
+}
+
+test "a face can start in several sets of zones" with scenarios {
+  with_tool(() => {
+    game = """
+      zone deck
+      zone ann-hand seen by ann
+      zone bob-hand seen by bob
+      zone "loot pile"
+      cards deck Six Ace
+      cards ann-hand Ace
+      cards bob-hand Two
+      cards "loot pile" Gold Ace Gold
+      draw from "loot pile" to ann-hand
+      """
+    list = """
+      # Each player is dealt one card.
+      Six, Ace in deck ann-hand bob-hand
+
+      Gold Ace Gold in "loot pile"
+      Ace Two in bob-hand, deck, ann-hand  # the same zones
+      """
+    expect deduced(game, list, "--after 0") == printed("""
+      ann's deductions at the start
+      Six   deck 0-1, bob-hand 0-1
+      Ace   deck 0-1, ann-hand 1, bob-hand 0-1, "loot pile" 1
+      Gold  "loot pile" 2
+      Two   deck 0-1, bob-hand 0-1
+      """)
+  })
+}
+
+const passed_card = """
+  zone deck
+  zone bob-hand seen by bob
+  zone cy-hand seen by cy
+  zone discard seen by all
+  cards deck Two Six Ten
+  cards bob-hand Ace King
+  shuffle bob-hand to Ace King
+  move top from bob-hand to cy-hand
+  draw from deck to cy-hand
+  shuffle cy-hand to Ace Two
+  move Ace from cy-hand to discard
+  """
+
+test "a card that's played says which one was passed earlier" with scenarios {
+  with_tool(() => {
+    expect deduced(passed_card, "Ace King in bob-hand\nTwo Six Ten in deck") == printed("""
+      ann's deductions after move 5
+      Ace   discard 1
+      King  bob-hand 1
+      Two   deck 0-1, cy-hand 0-1
+      Six   deck 0-1, cy-hand 0-1
+      Ten   deck 0-1, cy-hand 0-1
+      """)
+  })
+}
+
+test "deduce refuses a list with a mistake, and names its file" with scenarios {
+  with_tool(() => {
+    expect deduced(passed_card, "Ace King in bob-hand\nTwo Six Ten in deck bob-hand")
+      == refused(1, "box.txt:2: an earlier line has bob-hand too, but doesn't have the same zones")
+    expect deduced(passed_card, "Two King in bob-hand")
+      == refused(1, "box.txt: the setup has 3 cards in deck, but the list has 0")
+
+    no_ace = "Two King in bob-hand\nQueen Six Ten in deck"
+    expect deduced(passed_card, no_ace) == refused(1, "box.txt: Ace was seen, but isn't listed")
+    expect deduced(passed_card, no_ace, "--after 4").exit_code == 0
+
+    drawn = "{passed_card}\nreveal all in bob-hand to ann"
+    expect deduced(drawn, "Ace Two in bob-hand\nKing Six Ten in deck")
+      == refused(1, "box.txt: the listed copies of King don't fit what was seen")
+  })
+}
+
+test "deduce refuses a bad request" with scenarios {
+  with_tool(() => {
+    expect run_command("encode game out") == CommandResult {}
+    expect run_command("deduce - -") == refused(2, "STREAM and LIST can't both be standard input")
+    expect run_command("deduce out/ann.jsonl x") == refused(2, `"x": no such file or folder`)
+    expect run_command("deduce out/ann.jsonl - --after 11", input: example_list)
+      == refused(2, "there's no move 11, since the last is 10")
+  })
+}
+
+test "a table with no cards needs no list" with scenarios {
+  with_tool(() => {
+    expect deduced("zone deck", "") == printed("ann's deductions at the start")
   })
 }
 

@@ -183,8 +183,23 @@ pub fn Stream.view_after(self, move: Size) -> View? {
   // seen.
   claim if succeeds and result is some(view) { has_only_sent_faces(view, @messages) }
 
+  replay(@header.zones.size, try @messages_until(move))
+}
+
+// The messages up to the end of that move, or none if there's no such move.
+pub fn Stream.messages_until(self, move: Size) -> [Message]? {
   last = try @messages.find_where(message => message.event is :end(end) and end.move == move)
-  replay(@header.zones.size, @messages[..last + 1])
+  @messages[..last + 1]
+}
+
+// The number of cards that each zone starts with.
+pub fn Stream.start_counts(self) -> List<Size> {
+  var counts = List<Size>.filled(@header.zones.size, 0)
+  for message in @messages {
+    if message.event is :add(add) { counts[add.zone] += 1 }
+  }
+
+  counts
 }
 
 pub fn Stream.last_move(self) -> Size {
