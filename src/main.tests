@@ -436,6 +436,32 @@ test "a card that's played says which one was passed earlier" with scenarios {
   })
 }
 
+test "deduce stops where its rules do" with scenarios {
+  with_tool(() => {
+    // Bob's Guard was one of the two cards that he drew, so a cleverer player would know that he
+    // didn't draw both Barons, and that the deck has at least one.
+    game = """
+      zone deck
+      zone bob-hand seen by bob
+      zone cy-hand seen by cy
+      zone discard seen by all
+      cards deck Guard Baron Baron Maid
+      cards bob-hand King
+      draw 2 from deck to bob-hand
+      shuffle bob-hand
+      move Guard from bob-hand to discard
+      move King from bob-hand to cy-hand
+      """
+    expect deduced(game, "Guard Baron Baron Maid in deck\nKing in bob-hand") == printed("""
+      ann's deductions after move 4
+      Guard  discard 1
+      Baron  deck 0-2, bob-hand 0-1, cy-hand 0-1
+      Maid   deck 0-1, bob-hand 0-1, cy-hand 0-1
+      King   bob-hand 0-1, cy-hand 0-1
+      """)
+  })
+}
+
 test "deduce refuses a list with a mistake, and names its file" with scenarios {
   with_tool(() => {
     expect deduced(passed_card, "Ace King in bob-hand\nTwo Six Ten in deck bob-hand")
