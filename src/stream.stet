@@ -1,7 +1,9 @@
 // One seat's stream: a line of JSON for the header, and then one for each message.
 import json { Json }
 import ./events { Event, breaks_trail, watch }
+import ./handles { handles_after, handles_fit_the_table, hides }
 import ./knowledge { is_message, is_view }
+import ./legal { each_start_is_legal }
 import ./lines { BadInput, each_line, mistake }
 import ./play { Card, Name, Zone }
 import ./record { Session }
@@ -18,6 +20,9 @@ pub type Stream { pub readonly header: Header, pub readonly messages: List<Messa
   // Whether it was made here or read from a file, its faces agree with its first line.
   claim every message in @messages { (message.face is not none) == shows(@header, message.event) }
 
+  // So do its shuffles.
+  claim has_right_shuffles(@header, @messages)
+
 // Whether the event's card arrives in a zone that the header says its seat sees, or is revealed to
 // that seat.
 spec fn shows(header: Header, event: Event) -> Bool {
@@ -26,6 +31,33 @@ spec fn shows(header: Header, event: Event) -> Bool {
     :move(move) => move.to < header.zones.size and header.zones[move.to].seen_by.has(header.seat)
     :reveal(shown) => shown.seats.has(header.seat)
     :reorder(_) | :shuffle(_) | :end(_) => false
+  }
+}
+
+spec fn has_right_shuffles(header: Header, messages: [Message]) -> Bool {
+  every at, message in messages {
+    match message.event {
+      :shuffle(shuffle) => is_hidden(header, messages[..at], shuffle.zone)
+      :reorder(reorder) => not is_hidden(header, messages[..at], reorder.zone)
+      :add(_) | :move(_) | :reveal(_) | :end(_) => true
+    }
+  }
+}
+
+// Whether these messages leave two or more cards in a zone that the header says its seat doesn't
+// see.
+spec fn is_hidden(header: Header, messages: [Message], zone: Size) -> Bool {
+  zone < header.zones.size
+    and not header.zones[zone].seen_by.has(header.seat)
+    and cards_in(messages, zone) >= 2
+}
+
+spec fn cards_in(messages: [Message], zone: Int) -> Int {
+  last = messages.last() else return 0
+  cards_in(messages[..messages.size - 1], zone) + match last.event {
+    :add(add) => Int(add.zone == zone)
+    :move(move) => Int(move.to == zone) - Int(move.from == zone)
+    :reveal(_) | :reorder(_) | :shuffle(_) | :end(_) => 0
   }
 }
 
@@ -63,7 +95,33 @@ pub fn split(session: Session, seat: Name) -> Stream {
   events = watch(play.zones, play.steps, seat)
   faces = sightings(play.zones, play.steps, seat).map(seen => seen.map(card => session.face(card)))
   messages = List.filled_by(events.size, i => Message { event: events[i], face: faces[i] })
+  prove every count in 0..=messages.size { counts_agree(messages[..count], session, seat) } by {
+    messages_keep_count(messages[..count], session, seat)
+  }
+
   Stream { header: Header { seat, zones: play.zones }, messages }
+}
+
+spec fn counts_agree(messages: [Message], session: Session, seat: Name) -> Bool {
+  messages.size <= session.play.steps.size
+    and every zone, pile in handles_after(
+      session.play.zones,
+      session.play.steps[..messages.size],
+      seat,
+    ).piles {
+      pile.size == cards_in(messages, zone)
+    }
+}
+
+proof fn messages_keep_count(messages: [Message], session: Session, seat: Name) {
+  require are_messages(messages, session, seat)
+
+  claim counts_agree(messages, session, seat)
+
+  if messages.is_empty() { return }
+  messages_keep_count(messages[..messages.size - 1], session, seat)
+  each_start_is_legal(session.play.zones.size, session.play.steps, messages.size)
+  handles_fit_the_table(session.play.zones, session.play.steps[..messages.size - 1], seat)
 }
 
 // Whether these are the header's line, one for each message, and nothing after the last line feed.
@@ -105,6 +163,12 @@ pub fn parse(input: [u8]) -> Stream {
   each_line(input, (_, line) => {
     invariant every message in messages {
       header is some(first) and (message.face is not none) == shows(first, message.event)
+    }
+
+    invariant if header is some(first) {
+      has_right_shuffles(first, messages)
+        and view.piles.size == first.zones.size
+        and every zone, pile in view.piles { pile.size == cards_in(messages, zone) }
     }
 
     if header is some(first) {
@@ -150,16 +214,22 @@ fn Header.check_face(self, message: Message) {
 
 // The view has already taken the event, so its zone is there. A shuffle changes no count.
 fn Header.check_shuffle(self, event: Event, view: View) {
+  claim succeeds == match event {
+    :shuffle(shuffle) => hides(@zones[shuffle.zone], view.piles[shuffle.zone].size, @seat)
+    :reorder(reorder) => not hides(@zones[reorder.zone], view.piles[reorder.zone].size, @seat)
+    :add(_) | :move(_) | :reveal(_) | :end(_) => true
+  }
+
   match event {
-    :shuffle(shuffle) if not @hides(shuffle.zone, view) =>
+    :shuffle(shuffle) if not @loses_track(shuffle.zone, view) =>
       fail mistake("the handles are new, but {written(@seat)} can follow this shuffle")
-    :reorder(reorder) if @hides(reorder.zone, view) =>
+    :reorder(reorder) if @loses_track(reorder.zone, view) =>
       fail mistake("the handles are kept, but {written(@seat)} can't follow this shuffle")
     else => {}
   }
 }
 
-fn Header.hides(self, zone: Size, view: View) -> Bool {
+fn Header.loses_track(self, zone: Size, view: View) -> Bool {
   breaks_trail(@zones[zone], view.piles[zone].size, @seat)
 }
 
