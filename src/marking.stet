@@ -1,5 +1,8 @@
 // Finds the markings of one face, as flows through a network.
 import graph
+import ./balance {
+  a_closed_region_limits_its_entry, adding_moves_surplus, is_balanced, nothing_is_balanced, surplus,
+}
 import ./network { Network }
 
 // How many copies of the face go along each route. As many leave each node as arrive, since copies
@@ -9,11 +12,19 @@ pub type Marking { pub readonly face: Size, pub readonly copies: List<Int> }
 
 // This has no copies anywhere, so it has yet to be fitted.
 pub fn Marking.new(network: Network, face: Size) -> Marking {
-  Marking { face, copies: List.filled(network.routes.size, 0) }
+  claim result.face == face and is_balanced(network.routes, result.copies)
+
+  copies = List.filled(network.routes.size, 0)
+  proof nothing_is_balanced(network.routes, copies)
+  Marking { face, copies }
 }
 
 // Changes the marking until it fits. Returns false if no marking does.
 pub fn Marking.fit(edit self, network: Network) -> Bool {
+  proved require is_balanced(network.routes, @copies)
+  claim @face == old @face and is_balanced(network.routes, @copies)
+  claim result or every other: List<Int> { not network.admits(@face, other) }
+
   for route in 0..network.routes.size {
     while @copies[route] < network.known[@face][route] {
       if not @shift(network, route, 1) { return false }
@@ -29,6 +40,12 @@ pub fn Marking.fit(edit self, network: Network) -> Bool {
 
 // The fewest copies that any marking has on the route. This one has to fit, and still does after.
 pub fn Marking.least(edit self, network: Network, route: Size) -> Int {
+  proved require is_balanced(network.routes, @copies)
+  claim @face == old @face and is_balanced(network.routes, @copies)
+  claim every other: List<Int> {
+    if network.admits(@face, other) { result <= other[route] }
+  }
+
   while @copies[route] > network.known[@face][route] {
     if not @shift(network, route, -1) { break }
   }
@@ -38,6 +55,12 @@ pub fn Marking.least(edit self, network: Network, route: Size) -> Int {
 
 // The same for the most copies.
 pub fn Marking.most(edit self, network: Network, route: Size) -> Int {
+  proved require is_balanced(network.routes, @copies)
+  claim @face == old @face and is_balanced(network.routes, @copies)
+  claim every other: List<Int> {
+    if network.admits(@face, other) { other[route] <= result }
+  }
+
   while @copies[route] < network.room(@face, route) {
     if not @shift(network, route, 1) { break }
   }
@@ -67,17 +90,44 @@ pub fn Marking.full_routes(self, network: Network) -> List<Size> {
 // Adds 1 or -1 to a route's copies, and makes up for that along a way between its ends. Returns
 // false if there's no such way.
 fn Marking.shift(edit self, network: Network, route: Size, change: Int) -> Bool {
+  proved require is_balanced(network.routes, @copies), change == 1 or change == -1
+  claim @face == old @face and is_balanced(network.routes, @copies)
+  claim result or @copies == old @copies
+  claim result or every other: List<Int> {
+    if network.admits(@face, other) {
+      if change > 0 { other[route] <= @copies[route] } else { other[route] >= @copies[route] }
+    }
+  }
+
   ends = network.routes[route]
   (start, goal) = if change > 0 { (ends.to, ends.from) } else { (ends.from, ends.to) }
   reached_by = @search(network, start, goal, route)
-  if reached_by[goal] is none { return false }
+  if reached_by[goal] is none {
+    spec region = reached_by.map(last => last is not none)
+    prove every other: List<Int> {
+      if network.admits(@face, other) {
+        if change > 0 { other[route] <= @copies[route] } else { other[route] >= @copies[route] }
+      }
+    } by {
+      a_closed_region_limits_its_entry(network.routes, @copies, other, region, route)
+    }
+
+    return false
+  }
 
   @copies[route] += change
+  proof adding_moves_surplus(network.routes, old @copies, @copies, route)
   var node = goal
   while node != start {
+    invariant @copies.size == network.routes.size and every at: Int {
+      surplus(network.routes, @copies, at) == Int(at == start) - Int(at == node)
+    }
+
     last = reached_by[node] else panic("the way to the goal has only nodes that were reached")
     is_forward = network.routes[last].to == node
+    spec before = @copies
     @copies[last] += if is_forward { 1 } else { -1 }
+    proof adding_moves_surplus(network.routes, before, @copies, last)
     node = if is_forward { network.routes[last].from } else { network.routes[last].to }
   }
 
@@ -87,12 +137,35 @@ fn Marking.shift(edit self, network: Network, route: Size, change: Int) -> Bool 
 // Searches outward from `start`, which was reached by the route `entry`, and doesn't use that
 // again. Returns the route by which each node was first reached. It stops early if it finds `goal`.
 fn Marking.search(self, network: Network, start: Size, goal: Size, entry: Size) -> List<Size?> {
+  proved require @copies.size == network.routes.size, goal < network.touching.size
+  claim result.size == network.touching.size and result[start] is not none
+  claim has_ways_back(network, result, start)
+  claim result[goal] is not none or every node, last in result {
+    last is none or @is_explored(network, result, network.touching[node], node, entry)
+  }
+
   var reached_by = List<Size?>.filled(network.touching.size, none)
   var queue: List<Size> = [start], done = 0
   reached_by[start] = entry
   while done < queue.size and reached_by[goal] is none {
+    invariant has_ways_back(network, reached_by, start) and reached_by[start] is not none
+    invariant every node, last in reached_by {
+      last is none
+        or queue[done..].has(node)
+        or @is_explored(network, reached_by, network.touching[node], node, entry)
+    }
+
     node = queue[done]
-    for route in network.touching[node] {
+    for at, route in network.touching[node] {
+      invariant has_ways_back(network, reached_by, start) and reached_by[start] is not none
+      invariant every other, last in reached_by {
+        last is none
+          or queue[done..].has(other)
+          or @is_explored(network, reached_by, network.touching[other], other, entry)
+      }
+
+      invariant @is_explored(network, reached_by, network.touching[node][..at], node, entry)
+
       if route != entry and @step(network, node, route) is some(next) and reached_by[next] is none {
         reached_by[next] = route
         queue.push(next)
@@ -103,6 +176,41 @@ fn Marking.search(self, network: Network, start: Size, goal: Size, entry: Size) 
   }
 
   reached_by
+}
+
+// Whether each node but `start` was reached, if at all, by a route that ends or starts there.
+spec fn has_ways_back(network: Network, reached_by: [Size?], start: Size) -> Bool {
+  every node, last in reached_by {
+    if node != start and last is some(route) {
+      network.routes.get(route) is some(ends) and (ends.to == node or ends.from == node)
+    }
+  }
+}
+
+// Whether every step from the node along these routes, other than `entry`, leads to a reached node.
+spec fn Marking.is_explored(
+  self,
+  network: Network,
+  reached_by: [Size?],
+  routes: [Size],
+  node: Int,
+  entry: Size,
+) -> Bool {
+  every route in routes {
+    if route != entry
+        and route < network.routes.size
+        and route < @copies.size
+        and @face < network.known.size {
+      ends = network.routes[route]
+      known = network.known[@face][route]
+      (if ends.from == node and @copies[route] < known + network.unknown[route] {
+        reached_by.get(ends.to) is some(some(_))
+      })
+        and (if ends.to == node and @copies[route] > known {
+          reached_by.get(ends.from) is some(some(_))
+        })
+    }
+  }
 }
 
 // The route's other end, if a spare copy at `node` can get there: by going forward where there's

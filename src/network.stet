@@ -1,5 +1,6 @@
 // The ways that cards have gone, and what's known of the faces that went each way. As many copies
 // of a face leave each node as arrive there.
+import ./balance { is_balanced }
 
 pub data Route { from: Size, to: Size }
 
@@ -10,6 +11,61 @@ pub type Network {
   pub readonly touching: List<List<Size>> = [],
   pub readonly known: List<List<Int>>,
   pub readonly unknown: List<Int> = [],
+}
+  claim @unknown.size == @routes.size and every counts in @known { counts.size == @routes.size }
+  claim every route, ends in @routes {
+    ends.from < @touching.size
+      and ends.to < @touching.size
+      and @touching[ends.from].has(route)
+      and @touching[ends.to].has(route)
+  }
+
+// Whether the face could have these copies on each route, going by what's known so far.
+pub spec fn Network.admits(self, face: Int, copies: [Int]) -> Bool {
+  0 <= face < @known.size and is_balanced(@routes, copies) and every route, count in copies {
+    @known[face][route] <= count <= @known[face][route] + @unknown[route]
+  }
+}
+
+// Whether this could be the truth, where `deal[face][route]` of a route's cards have that face.
+// Every card has one face, which is its known one if it has one, and no copy appears or vanishes.
+pub spec fn Network.allows(self, deal: [List<Int>]) -> Bool {
+  deal.size == @known.size
+    and (every face, copies in deal {
+      is_balanced(@routes, copies) and every route, count in copies { @known[face][route] <= count }
+    })
+    and every route, count in @unknown { cards_on(deal, route) == cards_on(@known, route) + count }
+}
+
+spec fn cards_on(deal: [List<Int>], route: Int) -> Int {
+  deal.sum(copies => copies.get(route) else 0)
+}
+
+pub proof fn a_deal_marks_each_face(network: Network, deal: [List<Int>], face: Int) {
+  require network.allows(deal), 0 <= face < deal.size
+
+  about network.allows(deal), network.known[face]
+  claim network.admits(face, deal[face])
+
+  prove every route in 0..network.routes.size {
+    deal[face][route] <= network.known[face][route] + network.unknown[route]
+  } by {
+    no_face_gains_more_than_all(network.known, deal, face, route)
+  }
+}
+
+proof fn no_face_gains_more_than_all(known: [List<Int>], deal: [List<Int>], face: Int, route: Int) {
+  require deal.size == known.size, face >= 0, route >= 0
+  require every at, copies in deal {
+    route < copies.size and route < known[at].size and known[at][route] <= copies[route]
+  }
+
+  claim cards_on(deal, route) - cards_on(known, route)
+    >= if face < deal.size { deal[face][route] - known[face][route] } else { 0 }
+
+  if deal.size > 0 {
+    no_face_gains_more_than_all(known[..deal.size - 1], deal[..deal.size - 1], face, route)
+  }
 }
 
 pub fn Network.new(face_count: Size) -> Network {
@@ -38,8 +94,20 @@ pub fn Network.add_route(edit self, from: Size, to: Size, cards: [Size?]) -> Siz
 
 // Gives this face to some of a route's unknown cards.
 pub fn Network.learn(edit self, face: Size, route: Size, count: Int) {
+  claim @routes == old @routes and @known.size == (old @known).size
+  claim every deal: List<List<Int>> {
+    if (old self).allows(deal) and (old @known)[face][route] + count <= deal[face][route] {
+      @allows(deal)
+    }
+  }
+
   @known[face][route] += count
   @unknown[route] -= count
+  prove every other in 0..@routes.size {
+    cards_on(@known, other) == cards_on(old @known, other) + if other == route { count } else { 0 }
+  } by {
+    sum_with(old @known, face, @known[face], copies => copies.get(other) else 0)
+  }
 }
 
 // The route's cards, less those that are known to have another face.

@@ -1,6 +1,7 @@
 // Lets what's sure of each face narrow the others, until nothing changes.
+import ./balance { is_balanced }
 import ./marking { Marking }
-import ./network { Network }
+import ./network { Network, a_deal_marks_each_face }
 
 pub data Range { least: Int, most: Int }
 
@@ -10,31 +11,75 @@ pub data NoFit { face: Size }
 // Returns each face's range in each zone. `zones` has the route that each zone's cards take after
 // the last move. A zone's least counts as that many known cards on its route.
 pub fn ranges(take network: Network, zones: [Size]) -> List<List<Range>> {
+  // Whatever the truth is, it isn't refused, and it lies within every range.
+  claim every deal: List<List<Int>> {
+    if (old network).allows(deal) {
+      succeeds
+        and result.size == deal.size
+        and every face, row in result { covers(row, deal[face], zones) }
+    }
+  }
+
+  spec given = network
   var markings = List.filled_by(network.known.size, face => Marking.new(network, face))
 
   // A face that's wrong on its own is the one to blame, and not one that it would crowd out.
-  for edit marking in markings { refit(edit marking, network) }
+  for edit marking in markings {
+    invariant are_markings(markings, network)
+
+    refit(edit marking, network)
+  }
 
   var has_changed = true
   while has_changed {
+    invariant are_markings(markings, network) and every deal: List<List<Int>> {
+      if given.allows(deal) { network.allows(deal) }
+    }
+
     has_changed = false
     for edit marking in markings {
+      invariant are_markings(markings, network) and every deal: List<List<Int>> {
+        if given.allows(deal) { network.allows(deal) }
+      }
+
       if narrow(edit network, edit marking, zones) { has_changed = true }
     }
   }
 
   var found = List<List<Range>>()
-  for edit marking in markings {
-    found.push(zones.map(route => Range {
-      least: network.known[marking.face][route],
-      most: marking.most(network, route),
-    }))
+  for face, edit marking in markings {
+    invariant are_markings(markings, network) and found.size == face
+    invariant every deal: List<List<Int>> {
+      if network.allows(deal) {
+        every at, row in found { covers(row, deal[at], zones) }
+      }
+    }
+
+    found.push(face_ranges(edit marking, network, zones))
   }
 
   found
 }
 
+spec fn covers(row: [Range], copies: [Int], zones: [Size]) -> Bool {
+  row.size == zones.size and every zone, range in row {
+    copies.get(zones[zone]) is some(count) and range.least <= count <= range.most
+  }
+}
+
+spec fn are_markings(markings: [Marking], network: Network) -> Bool {
+  markings.size == network.known.size and every face, marking in markings {
+    marking.face == face and is_balanced(network.routes, marking.copies)
+  }
+}
+
 fn refit(edit marking: Marking, network: Network) {
+  proved require is_balanced(network.routes, marking.copies), marking.face < network.known.size
+  claim marking.face == old marking.face and is_balanced(network.routes, marking.copies)
+  claim every deal: List<List<Int>> {
+    if network.allows(deal) { succeeds }
+  }
+
   if not marking.fit(network) { fail NoFit { face: marking.face } }
 }
 
@@ -42,10 +87,32 @@ fn refit(edit marking: Marking, network: Network) {
 // Outside the zones, the cards on a route can stand in for each other, so all become known or none
 // do. That a route has at least one copy among two cards is more than the rules let us keep.
 fn narrow(edit network: Network, edit marking: Marking, zones: [Size]) -> Bool {
+  proved require is_balanced(network.routes, marking.copies), marking.face < network.known.size
+  claim network.routes == old network.routes and network.known.size == (old network.known).size
+  claim marking.face == old marking.face and is_balanced(network.routes, marking.copies)
+  claim every deal: List<List<Int>> {
+    if (old network).allows(deal) { succeeds and network.allows(deal) }
+  }
+
   refit(edit marking, network)
   var has_changed = false
   for route in marking.full_routes(network) + zones {
+    invariant network.routes == old network.routes
+      and network.known.size == (old network.known).size
+    invariant marking.face == old marking.face and is_balanced(network.routes, marking.copies)
+    invariant every deal: List<List<Int>> {
+      if (old network).allows(deal) { network.allows(deal) }
+    }
+
     gain = marking.least(network, route) - network.known[marking.face][route]
+    prove every deal: List<List<Int>> {
+      if network.allows(deal) {
+        network.known[marking.face][route] + gain <= deal[marking.face][route]
+      }
+    } by {
+      a_deal_marks_each_face(network, deal, marking.face)
+    }
+
     if gain > 0 {
       network.learn(marking.face, route, gain)
       has_changed = true
@@ -53,4 +120,27 @@ fn narrow(edit network: Network, edit marking: Marking, zones: [Size]) -> Bool {
   }
 
   has_changed
+}
+
+fn face_ranges(edit marking: Marking, network: Network, zones: [Size]) -> List<Range> {
+  proved require is_balanced(network.routes, marking.copies), marking.face < network.known.size
+  claim marking.face == old marking.face and is_balanced(network.routes, marking.copies)
+  claim every deal: List<List<Int>> {
+    if network.allows(deal) { covers(result, deal[marking.face], zones) }
+  }
+
+  var row = List<Range>()
+  for at, route in zones {
+    invariant marking.face == old marking.face and is_balanced(network.routes, marking.copies)
+    invariant every deal: List<List<Int>> {
+      if network.allows(deal) { covers(row, deal[marking.face], zones[..at]) }
+    }
+
+    row.push(Range {
+      least: network.known[marking.face][route],
+      most: marking.most(network, route),
+    })
+  }
+
+  row
 }
