@@ -1,6 +1,9 @@
 // The promises about whole streams and views. The one about faces that weren't shown is on
-// stream.split, the one about exchanged names is in action.stet, and those about files are in main.
+// stream.split, the one about exchanged names is in action.stet, the one about true counts is on
+// reasoning.ranges, and those about files are in main.
+import ./deduction { deduce }
 import ./handles { handles_after, handles_fit_the_table }
+import ./inventory { Inventory }
 import ./knowledge {
   has_right_faces, is_view, seen_cards_have_faces, shuffled_cards_have_new_handles,
   shuffled_cards_have_no_faces,
@@ -9,7 +12,7 @@ import ./legal { each_start_is_legal, is_legal }
 import ./play { Card, Name, Play, Step, Zone }
 import ./record { Session }
 import ./sight { can_see, card_of, is_shown }
-import ./stream { Message, split }
+import ./stream { Message, Stream, split }
 
 // Whether the seat ever gets to see the card.
 spec fn ever_sees(play: Play, seat: Str, card: Card) -> Bool {
@@ -208,4 +211,20 @@ proof fn decodes_to_its_view(session: Session, seat: Name, move: Size) {
       and session.play.steps.find(:end_move(move)) is some(last) {
     sent.view_after(move) is some(view) and is_view(view, session, last + 1, seat)
   }
+}
+
+// If two streams are the same up to the end of a move, what follows in either changes nothing that
+// the seat can work out after that move, nor whether the list is refused.
+pub proof fn later_moves_change_no_deduction(
+  one: Stream,
+  other: Stream,
+  listed: Inventory,
+  move: Size,
+  last: Size,
+) {
+  require one.header == other.header, last < one.messages.size, last < other.messages.size
+  require one.messages[..last + 1] == other.messages[..last + 1]
+  require one.messages[last].event is :end(end) and end.move == move
+
+  claim if deduce(one, listed, move) returns found { deduce(other, listed, move) == found }
 }
