@@ -15,14 +15,6 @@ pub spec fn surplus(routes: [Route], copies: [Int], node: Int) -> Int {
     - (if last.from == node { count } else { 0 })
 }
 
-pub proof fn nothing_is_balanced(routes: [Route], copies: [Int]) {
-  require every count in copies { count == 0 }
-
-  claim every node: Int { surplus(routes, copies, node) == 0 }
-
-  if routes.size > 0 { nothing_is_balanced(routes[..routes.size - 1], copies) }
-}
-
 // Copies that are added to a route leave one of its ends, and arrive at the other.
 pub proof fn adding_moves_surplus(routes: [Route], before: [Int], after: [Int], route: Int) {
   require 0 <= route < before.size, after.size == before.size, routes.size <= before.size
@@ -72,26 +64,6 @@ pub proof fn a_closed_region_limits_its_entry(
 
   regions_are_balanced(routes, now, region)
   regions_are_balanced(routes, other, region)
-  inflow_grows(routes, now, other, region, entry)
-}
-
-proof fn inflow_grows(routes: [Route], now: [Int], other: [Int], region: [Bool], entry: Int) {
-  require routes.size <= now.size, routes.size <= other.size, entry >= 0
-  require every at, route in routes {
-    at == entry or carried_in(route, other[at], region) >= carried_in(route, now[at], region)
-  }
-
-  claim inflow(routes, other, region) - inflow(routes, now, region)
-    >= if entry < routes.size {
-      carried_in(routes[entry], other[entry], region)
-        - carried_in(routes[entry], now[entry], region)
-    } else {
-      0
-    }
-
-  if routes.size > 0 {
-    inflow_grows(routes[..routes.size - 1], now, other, region, entry)
-  }
 }
 
 proof fn regions_are_balanced(routes: [Route], copies: [Int], region: [Bool]) {

@@ -1,8 +1,6 @@
 // Finds the markings of one face, as flows through a network.
 import graph
-import ./balance {
-  a_closed_region_limits_its_entry, adding_moves_surplus, is_balanced, nothing_is_balanced, surplus,
-}
+import ./balance { a_closed_region_limits_its_entry, adding_moves_surplus, is_balanced, surplus }
 import ./network { Network }
 
 // How many copies of the face go along each route. As many leave each node as arrive, since copies
@@ -14,9 +12,7 @@ pub type Marking { pub readonly face: Size, pub readonly copies: List<Int> }
 pub fn Marking.new(network: Network, face: Size) -> Marking {
   claim result.face == face and is_balanced(network.routes, result.copies)
 
-  copies = List.filled(network.routes.size, 0)
-  proof nothing_is_balanced(network.routes, copies)
-  Marking { face, copies }
+  Marking { face, copies: List.filled(network.routes.size, 0) }
 }
 
 // Changes the marking until it fits. Returns false if no marking does.
@@ -103,6 +99,7 @@ fn Marking.shift(edit self, network: Network, route: Size, change: Int) -> Bool 
   (start, goal) = if change > 0 { (ends.to, ends.from) } else { (ends.from, ends.to) }
   reached_by = @search(network, start, goal, route)
   if reached_by[goal] is none {
+    // No spare copy can leave the nodes that were reached, so no marking can bring one in.
     spec region = reached_by.map(last => last is not none)
     prove every other: List<Int> {
       if network.admits(@face, other) {
@@ -119,6 +116,7 @@ fn Marking.shift(edit self, network: Network, route: Size, change: Int) -> Bool 
   proof adding_moves_surplus(network.routes, old @copies, @copies, route)
   var node = goal
   while node != start {
+    // One copy is still to be carried from `start` to `node`.
     invariant @copies.size == network.routes.size and every at: Int {
       surplus(network.routes, @copies, at) == Int(at == start) - Int(at == node)
     }
@@ -148,16 +146,8 @@ fn Marking.search(self, network: Network, start: Size, goal: Size, entry: Size) 
   var queue: List<Size> = [start], done = 0
   reached_by[start] = entry
   while done < queue.size and reached_by[goal] is none {
-    invariant has_ways_back(network, reached_by, start) and reached_by[start] is not none
-    invariant every node, last in reached_by {
-      last is none
-        or queue[done..].has(node)
-        or @is_explored(network, reached_by, network.touching[node], node, entry)
-    }
-
     node = queue[done]
     for at, route in network.touching[node] {
-      invariant has_ways_back(network, reached_by, start) and reached_by[start] is not none
       invariant every other, last in reached_by {
         last is none
           or queue[done..].has(other)

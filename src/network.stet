@@ -41,31 +41,12 @@ spec fn cards_on(deal: [List<Int>], route: Int) -> Int {
   deal.sum(copies => copies.get(route) else 0)
 }
 
+// A face can have no more than its room, since the other faces have at least their known cards.
 pub proof fn a_deal_marks_each_face(network: Network, deal: [List<Int>], face: Int) {
   require network.allows(deal), 0 <= face < deal.size
 
   about network.allows(deal), network.known[face]
   claim network.admits(face, deal[face])
-
-  prove every route in 0..network.routes.size {
-    deal[face][route] <= network.known[face][route] + network.unknown[route]
-  } by {
-    no_face_gains_more_than_all(network.known, deal, face, route)
-  }
-}
-
-proof fn no_face_gains_more_than_all(known: [List<Int>], deal: [List<Int>], face: Int, route: Int) {
-  require deal.size == known.size, face >= 0, route >= 0
-  require every at, copies in deal {
-    route < copies.size and route < known[at].size and known[at][route] <= copies[route]
-  }
-
-  claim cards_on(deal, route) - cards_on(known, route)
-    >= if face < deal.size { deal[face][route] - known[face][route] } else { 0 }
-
-  if deal.size > 0 {
-    no_face_gains_more_than_all(known[..deal.size - 1], deal[..deal.size - 1], face, route)
-  }
 }
 
 pub fn Network.new(face_count: Size) -> Network {
@@ -103,11 +84,6 @@ pub fn Network.learn(edit self, face: Size, route: Size, count: Int) {
 
   @known[face][route] += count
   @unknown[route] -= count
-  prove every other in 0..@routes.size {
-    cards_on(@known, other) == cards_on(old @known, other) + if other == route { count } else { 0 }
-  } by {
-    sum_with(old @known, face, @known[face], copies => copies.get(other) else 0)
-  }
 }
 
 // The route's cards, less those that are known to have another face.

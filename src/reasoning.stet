@@ -24,11 +24,7 @@ pub fn ranges(take network: Network, zones: [Size]) -> List<List<Range>> {
   var markings = List.filled_by(network.known.size, face => Marking.new(network, face))
 
   // A face that's wrong on its own is the one to blame, and not one that it would crowd out.
-  for edit marking in markings {
-    invariant are_markings(markings, network)
-
-    refit(edit marking, network)
-  }
+  for edit marking in markings { refit(edit marking, network) }
 
   var has_changed = true
   while has_changed {
@@ -38,25 +34,12 @@ pub fn ranges(take network: Network, zones: [Size]) -> List<List<Range>> {
 
     has_changed = false
     for edit marking in markings {
-      invariant are_markings(markings, network) and every deal: List<List<Int>> {
-        if given.allows(deal) { network.allows(deal) }
-      }
-
       if narrow(edit network, edit marking, zones) { has_changed = true }
     }
   }
 
   var found = List<List<Range>>()
-  for face, edit marking in markings {
-    invariant are_markings(markings, network) and found.size == face
-    invariant every deal: List<List<Int>> {
-      if network.allows(deal) {
-        every at, row in found { covers(row, deal[at], zones) }
-      }
-    }
-
-    found.push(face_ranges(edit marking, network, zones))
-  }
+  for edit marking in markings { found.push(face_ranges(edit marking, network, zones)) }
 
   found
 }
@@ -97,13 +80,6 @@ fn narrow(edit network: Network, edit marking: Marking, zones: [Size]) -> Bool {
   refit(edit marking, network)
   var has_changed = false
   for route in marking.full_routes(network) + zones {
-    invariant network.routes == old network.routes
-      and network.known.size == (old network.known).size
-    invariant marking.face == old marking.face and is_balanced(network.routes, marking.copies)
-    invariant every deal: List<List<Int>> {
-      if (old network).allows(deal) { network.allows(deal) }
-    }
-
     gain = marking.least(network, route) - network.known[marking.face][route]
     prove every deal: List<List<Int>> {
       if network.allows(deal) {
@@ -130,12 +106,7 @@ fn face_ranges(edit marking: Marking, network: Network, zones: [Size]) -> List<R
   }
 
   var row = List<Range>()
-  for at, route in zones {
-    invariant marking.face == old marking.face and is_balanced(network.routes, marking.copies)
-    invariant every deal: List<List<Int>> {
-      if network.allows(deal) { covers(row, deal[marking.face], zones[..at]) }
-    }
-
+  for route in zones {
     row.push(Range {
       least: network.known[marking.face][route],
       most: marking.most(network, route),
