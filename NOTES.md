@@ -1,7 +1,11 @@
 # Notes
 
 ## Open questions about the spec
-None.
+- **May a note name a card that some seat hasn't seen?** Notes are for the whole table, so I took a note
+  as words that the author says to everyone, like a zone's name, and not as a card's face. Every seat
+  gets it as written. So `note "Bob drew the King"` tells Ann that, and rules 1 and 2 don't guard
+  against it. Refusing such a note, or keeping it from some seats, would also catch `note "whoever has
+  the King leads"`, and would still miss `note "Bob drew the top trump"`.
 
 ## Rules that must always hold
 1. My stream never contains a face that I wasn't shown.
@@ -18,10 +22,16 @@ None.
 10. `deduce` never refuses a true list, and every face's true count in every zone lies within its
     answer, where an omitted zone means 0.
 11. Later moves never change what a seat could work out after move N.
+12. Adding or removing notes changes nothing that `decode`, `deduce` or `table` prints, and no other
+    line of a log.
+13. A record without notes gives the same streams as before there were notes, byte for byte, and those
+    streams still read.
 
 ## Other rules
-- To swap two cards is to exchange their names on every line. To swap just one of several copies, a
-  move may have to choose that card by its position.
+- To swap two cards is to exchange their names on every line that lists or chooses cards. To swap just
+  one of several copies, a move may have to choose that card by its position.
+- A note's text is never read as a face, so it doesn't name an open card or show `deduce` a card. Like
+  a name, it needs quotes if it's a word such as `top`, and it may be nothing but spaces.
 - A shuffle of two cards or more breaks the trail for each seat that can't see the zone. A seat that
   sees the zone keeps its handles.
 - Everyone watches which position a card leaves, where it goes and who is shown it. So a player who
