@@ -49,6 +49,46 @@ test "a bad record or request is refused" with scenarios {
   })
 }
 
+test "a card, a zone or a seat may be named note" with scenarios {
+  with_tool(() => {
+    game = """
+      seats note
+      zone deck
+      zone note seen by note
+      cards deck note Ace
+      note "before the first move"
+      move note from deck to note
+      note done
+      """
+    expect run_command("table -", input: game) == printed("""
+      The true table after move 1
+      deck  1  Ace
+      note  1  note
+      """)
+  })
+}
+
+test "a note without exactly one text is a mistake, for encode and table alike" with scenarios {
+  with_tool(() => {
+    command = each("encode game.txt out", "table game.txt")
+    start = """
+      seats ann bob
+      zone deck
+      zone hand seen by ann
+      cards deck Ace King
+      draw from deck to hand
+      note "Round 1"
+      """
+    write_file("game.txt", "{start}\nnote Round 2\n")
+    expect run_command(command)
+      == refused(1, "game.txt:7: expected the end of the line, but found '2'")
+    write_file("game.txt", "{start}\n\nnote   # nothing to say\n")
+    expect run_command(command)
+      == refused(1, "game.txt:8: expected a note's text, but the line ends")
+    expect read_file("out/ann.jsonl") is none
+  })
+}
+
 test "encode writes a stream for each seat" with scenarios {
   with_tool(() => {
     expect run_command("encode game out/streams") == CommandResult {}

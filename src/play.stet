@@ -3,7 +3,7 @@
 
 pub fn is_printable(text: Str) -> Bool { not text.char_list().any(c => c.is_unsafe_to_print()) }
 
-// The name of a seat or a zone, or what's on a card's face.
+// The name of a seat or a zone, what's on a card's face, or a note's text.
 pub type Name = Text
   where not it.is_empty() and is_printable(it), "must be one or more printable characters"
 

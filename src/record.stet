@@ -11,8 +11,13 @@ import ./words { Words, written }
 
 const max_seat_bytes = 249  // With ".jsonl", that's the 255 that a file's name may have.
 
-// `faces` is indexed by Card.
-pub type Session { pub readonly play: Play, pub readonly faces: List<Name> }
+// `faces` is indexed by Card. `notes` has each move's notes under its number, if it has any.
+// They're kept out of the play, since they take no step.
+pub type Session {
+  pub readonly play: Play,
+  pub readonly faces: List<Name>,
+  pub readonly notes: Map<Size, List<Name>>,
+}
   // Every step could have happened, every card has a face, and the last move is complete.
   claim is_legal(@play.zones.size, @play.steps)
   claim @faces.size == cards_added(@play.steps)
@@ -24,20 +29,25 @@ type Reader {
   seats: List<Name>,
   zones: List<Zone> = [],
   faces: List<Name> = [],
+  notes: Map<Size, List<Name>> = Map(),
   dealer: Dealer = Dealer.new(),
   open: OpenCards = OpenCards.new(),
 }
   claim @zones.size == @dealer.table.piles.size and @faces.size == cards_added(@dealer.steps)
 
+// A remark neither starts a move nor has to be in the setup.
+type LineKind = setup | move | remark
+
 // The first word of a line, after the line that lists the seats.
-table Verb | is_move: Bool {
-  zone     | false
-  cards    | false
-  seed     | false
-  draw     | true
-  move     | true
-  reveal   | true
-  shuffle  | true
+table Verb | kind: LineKind {
+  zone     | :setup
+  cards    | :setup
+  seed     | :setup
+  draw     | :move
+  move     | :move
+  reveal   | :move
+  shuffle  | :move
+  note     | :remark
 }
 
 pub fn parse(input: [u8]) -> Session {
@@ -52,8 +62,8 @@ pub fn parse(input: [u8]) -> Session {
   }
 
   reader.dealer.end_move()
-  Reader { seats, zones, faces, dealer, .. } = take reader
-  Session { play: Play { seats, zones, steps: dealer.into_steps() }, faces }
+  Reader { seats, zones, faces, notes, dealer, .. } = take reader
+  Session { play: Play { seats, zones, steps: dealer.into_steps() }, faces, notes }
 }
 
 fn Reader.read_line(edit self, line: Int, edit words: Words) {
@@ -62,9 +72,9 @@ fn Reader.read_line(edit self, line: Int, edit words: Words) {
     @seats = read_new_seats(edit words)
   } else {
     verb = read_verb(edit words)
-    if verb.is_move {
+    if verb.kind is :move {
       @dealer.end_move()
-    } else if @dealer.move > 0 {
+    } else if verb.kind is :setup and @dealer.move > 0 {
       fail mistake("'{verb.name}' has to come before the first move")
     }
 
@@ -76,6 +86,7 @@ fn Reader.read_line(edit self, line: Int, edit words: Words) {
       :move => @carry_out(line, @read_move(selection.read(edit words), edit words))
       :reveal => @carry_out(line, @read_reveal(edit words))
       :shuffle => @carry_out(line, @read_shuffle(edit words))
+      :note => @read_note(edit words)
     }
   }
 
@@ -156,6 +167,12 @@ fn Reader.read_cards(edit self, edit words: Words) {
 fn Reader.read_seed(edit self, edit words: Words) {
   @dealer.set_seed(words.number() else fail words.expected("a number"))
   @open.leave_to_seed()
+}
+
+// note TEXT
+fn Reader.read_note(edit self, edit words: Words) {
+  text = words.name("a note's text")
+  @notes.get_or_insert(@dealer.move, []).push(text)
 }
 
 // from ZONE to ZONE [at top | at bottom | at @N]

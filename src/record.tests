@@ -127,7 +127,7 @@ test "the setup ends at the first move" {
 
 test "mistakes in a move" {
   expect mistake_in("play A")
-    == "expected one of zone, cards, seed, draw, move, reveal, shuffle, but found 'play'"
+    == "expected one of zone, cards, seed, draw, move, reveal, shuffle, note, but found 'play'"
   expect mistake_in("draw 5 from deck to hand") == "deck has 4 cards, which is fewer than 5"
   expect mistake_in("draw -1 from deck to hand") == "expected 'from', but found '-1'"
   expect mistake_in("draw 99999999999999999999 from deck to hand")
@@ -211,6 +211,50 @@ test "a shuffle opens no card that it chooses by position, and no lone card that
 test "the last shuffle that left the card open is blamed" {
   expect open_card_in("shuffle deck\n\nshuffle deck to A\nshuffle hand\ndraw 2 from deck to hand")
     == (10, 8)
+}
+
+test "a note belongs to the move above it, and doesn't end the setup" {
+  session = parse("""
+    seats ann
+    note first
+    zone deck
+    note "second, with #2" # a comment
+    cards deck A B
+    seed 1
+    shuffle deck
+    draw 0 from deck to deck
+    note again
+
+    note "top"
+    note again
+    shuffle deck
+    """)
+  expect session.notes.size == 2 and session.play.last_move() == 3
+  expect session.notes[0] == ["first", "second, with #2"]
+  expect session.notes[2] == ["again", "top", "again"]
+}
+
+test "a note has exactly one text, and comes after the seats" {
+  expect mistake_in(each("note", "note # nothing")) == "expected a note's text, but the line ends"
+  expect mistake_in(each(`note ""`, "note a\u{1b}b"))
+    == "a note's text can't be empty or hold control characters"
+  expect mistake_in(each("note Round 2", "note Round,2", `note "Round" 2`))
+    == "expected the end of the line, but found '2'"
+  expect mistake_in("note top") == "expected a note's text, but found 'top'"
+  expect parse("note early\nseats ann") fails BadInput {
+    line: 1,
+    message: "expected 'seats', but found 'note'",
+  }
+}
+
+test "a note neither reopens the setup nor names an open card" {
+  expect faces_after("shuffle deck\nnote A\ncards deck E") fails BadInput {
+    line: 8,
+    message: "'cards' has to come before the first move",
+  }
+
+  expect open_card_in("shuffle deck\nnote {each("A", "B", "C", "D")}\ndraw from deck to hand")
+    == (8, 6)
 }
 
 const plain_record = """
