@@ -5,7 +5,7 @@ import ./dealer { Dealer, Landing }
 import ./legal { cards_added, is_legal }
 import ./lines { BadInput, each_line, mistake }
 import ./open { OpenCards }
-import ./play { Card, Name, Play, Zone }
+import ./play { Card, Name, Play, Step, Zone }
 import ./selection { Selection }
 import ./words { Words, written }
 
@@ -24,6 +24,12 @@ pub type Session {
   claim @play.steps.last() is some(:end_move(_))
 
 pub fn Session.face(self, card: Card) -> Name { @faces[Int(card)] }
+
+// The notes of the move that this step ends. Any other step has none.
+pub fn Session.notes_at(self, step: Step) -> List<Name> {
+  :end_move(move) = step else return []
+  @notes.get(move) else []
+}
 
 type Reader {
   seats: List<Name>,

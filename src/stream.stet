@@ -13,8 +13,9 @@ import ./words { written }
 
 pub data Header { seat: Name, zones: List<Zone> }
 
-// `face` belongs to the event's card, and is there only if the event shows it to the seat.
-pub data Message { event: Event, face: Name? }
+// `face` belongs to the event's card, and is there only if the event shows it to the seat. `notes`
+// belongs to the move that the event ends.
+pub data Message { event: Event, face: Name?, notes: List<Name> = [] }
 
 pub type Stream { pub readonly header: Header, pub readonly messages: List<Message> }
   // Whether it was made here or read from a file, its faces agree with its first line.
@@ -62,7 +63,11 @@ spec fn cards_in(messages: [Message], zone: Int) -> Int {
 }
 
 pub Header is Json { is_saved = true }
-pub Message is Json { is_saved = true }
+
+pub Message is Json {
+  is_saved = true
+  omits_defaults = true
+}
 
 // Whether these are the seat's messages for the first steps of the session.
 pub spec fn are_messages(messages: [Message], session: Session, seat: Name) -> Bool {
@@ -94,7 +99,12 @@ pub fn split(session: Session, seat: Name) -> Stream {
   play = session.play
   events = watch(play.zones, play.steps, seat)
   faces = sightings(play.zones, play.steps, seat).map(seen => seen.map(card => session.face(card)))
-  messages = List.filled_by(events.size, i => Message { event: events[i], face: faces[i] })
+  messages = List.filled_by(events.size, i => Message {
+    event: events[i],
+    face: faces[i],
+    notes: session.notes_at(play.steps[i]),
+  })
+
   prove every count in 0..=messages.size { counts_agree(messages[..count], session, seat) } by {
     messages_keep_count(messages[..count], session, seat)
   }
@@ -176,6 +186,10 @@ pub fn parse(input: [u8]) -> Stream {
       view.apply(message.event, message.face)
       first.check_face(message)
       first.check_shuffle(message.event, view)
+      if not message.notes.is_empty() and message.event is not :end(_) {
+        fail mistake("there are notes, but this isn't the end of a move")
+      }
+
       messages.push(message)
     } else {
       first = parse_line<Header>(line, "a stream's header")

@@ -118,3 +118,53 @@ test "a stream that's cut off is refused, unless it ends with a whole move" {
     }
   }
 }
+
+const noted_game = """
+  seats ann bob
+  note "Playtest 4"
+  zone deck
+  cards deck Ace King
+  draw 0 from deck to deck
+  shuffle deck
+  note "Round 2, Bob's turn"  # Comments stay out of the streams.
+  note C:\\rules
+  """
+
+test "every seat gets a move's notes in the message that ends it" {
+  sent = split(record.parse(noted_game), each("ann", "bob"))
+  expect sent.text().lines()[1..] == [
+    `{"event":{"type":"add","card":1,"zone":0}}`,
+    `{"event":{"type":"add","card":2,"zone":0}}`,
+    `{"event":{"type":"end","move":0},"notes":["Playtest 4"]}`,
+    `{"event":{"type":"end","move":1}}`,
+    `{"event":{"type":"shuffle","zone":0,"first":3}}`,
+    `{"event":{"type":"end","move":2},"notes":["Round 2, Bob's turn","C:\\rules"]}`,
+  ]
+  expect parse(sent.text()) == sent
+}
+
+test "a note reads back whatever its text is" (text: Name) {
+  if not text.contains("\"") {
+    sent = split(record.parse("seats ann\nnote {written(text)}"), "ann")
+    expect parse(sent.text()).messages.map(message => message.notes) == [[text]]
+  }
+}
+
+test "notes are refused anywhere but at the end of a move, or if they can't be printed" {
+  expect damage(`"first":3}`, `"first":3},"notes":["early"]`)
+    == "5: there are notes, but this isn't the end of a move"
+  expect damage(`"face":"King"`, `"face":"King","notes":["early"]`)
+    == "7: there are notes, but this isn't the end of a move"
+  expect damage(`"move":1}`, `"move":1},"notes":["fine"]`) == "nothing"
+  notes = each(`[""]`, `["a\n2: b"]`, `["\u001b"]`, `"text"`, "null")
+  expect damage(`"move":1}`, `"move":1},"notes":` + notes).starts_with("6: this isn't a message: ")
+}
+
+test "a stream that's cut off never loses a note of a move that it keeps" {
+  whole = split(record.parse(noted_game), "ann")
+  text = whole.text()
+  for size in 0..text.size {
+    kept = parse(text[..size]) catch _ { continue }
+    expect kept.messages == whole.messages_until(kept.last_move())
+  }
+}
