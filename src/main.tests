@@ -356,6 +356,97 @@ test "log retells a stream" with scenarios {
   })
 }
 
+const noted_game = """
+  seats ann bob
+  note "Playtest 4, with the short deck"
+  zone deck
+  zone ann-hand seen by ann
+  zone bob-hand seen by bob
+  zone discard seen by all
+  zone burn
+  note Prototype-B
+  cards deck Priest Baron Maid King Countess
+  shuffle deck to Priest Baron Maid
+  draw from deck to ann-hand
+  draw from deck to bob-hand
+  note "Round 1, Ann's turn"   # she was slow here
+  move Priest from ann-hand to discard
+  reveal all in bob-hand to ann
+  note "the Priest looks at a hand"
+
+  # a comment between two notes
+  note "Round 2, Bob's turn"
+  move all from burn to deck
+  note "rule #9 had no effect"
+  draw from deck to bob-hand
+  note "we stopped here"
+  """
+
+test "each seat's log tells a move's notes after its other lines" with scenarios {
+  with_tool(() => {
+    expect run_command("encode - out", input: noted_game) == CommandResult {}
+    expect run_command("log out/ann.jsonl") == printed("""
+      What ann saw
+      0: deck starts with #1-#5
+      0: note: Playtest 4, with the short deck
+      0: note: Prototype-B
+      1: deck is shuffled, so #1-#5 become #6-#10 in some order
+      2: #6 Priest goes from deck to ann-hand
+      3: #7 goes from deck to bob-hand
+      3: note: Round 1, Ann's turn
+      4: #6 Priest goes from ann-hand to discard
+      5: #7 Baron in bob-hand is shown to ann
+      5: note: the Priest looks at a hand
+      5: note: Round 2, Bob's turn
+      6: nothing happens
+      6: note: rule #9 had no effect
+      7: #8 goes from deck to bob-hand
+      7: note: we stopped here
+      """)
+    expect run_command("log out/bob.jsonl") == printed("""
+      What bob saw
+      0: deck starts with #1-#5
+      0: note: Playtest 4, with the short deck
+      0: note: Prototype-B
+      1: deck is shuffled, so #1-#5 become #6-#10 in some order
+      2: #6 goes from deck to ann-hand
+      3: #7 Baron goes from deck to bob-hand
+      3: note: Round 1, Ann's turn
+      4: #6 Priest goes from ann-hand to discard
+      5: #7 Baron in bob-hand is shown to ann
+      5: note: the Priest looks at a hand
+      5: note: Round 2, Bob's turn
+      6: nothing happens
+      6: note: rule #9 had no effect
+      7: #8 Maid goes from deck to bob-hand
+      7: note: we stopped here
+      """)
+  })
+}
+
+test "decode and deduce pass over notes" with scenarios {
+  with_tool(() => {
+    expect run_command("encode - out", input: noted_game) == CommandResult {}
+    expect run_command("decode out/ann.jsonl --after 5") == printed("""
+      ann's view after move 5
+      deck      3  #8-#10
+      ann-hand  0
+      bob-hand  1  #7 Baron
+      discard   1  #6 Priest
+      burn      0
+      """)
+    list = "Priest Baron Maid King Countess in deck"
+    expect run_command("deduce out/ann.jsonl -", input: list) == printed("""
+      ann's deductions after move 7
+      Priest    discard 1
+      Baron     bob-hand 1
+      Maid      deck 0-1, bob-hand 0-1
+      King      deck 0-1, bob-hand 0-1
+      Countess  deck 0-1, bob-hand 0-1
+      """)
+  })
+}
+
 const example_list: [u8] = embed "../examples/courtiers-list.txt"
 
 test "deduce says where each face can be after any move" with scenarios {

@@ -19,6 +19,7 @@ pub fn tell(stream: Stream) -> Text {
     if move == 0 { sentences = setup(view, zones) }
     if sentences.is_empty() { sentences.push("nothing happens") }
     for sentence in sentences.take() { text.add("{move}: {sentence}\n") }
+    for note in message.notes { text.add("{move}: note: {note}\n") }
   }
 
   text

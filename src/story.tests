@@ -33,3 +33,8 @@ test "a shuffle that breaks the trail says which known cards went into it" {
   expect tell(split(record.parse(game), "bob")).lines()[6]
     == "3: hand is shuffled, so #4, #1 A, #2 become #5-#7 in some order"
 }
+
+test "a setup with no cards says that nothing happens, and then gives its notes" {
+  expect tell(split(record.parse("seats ann\nnote \"no cards, yet\""), "ann")).lines()
+    == ["What ann saw", "0: nothing happens", "0: note: no cards, yet"]
+}
