@@ -1,9 +1,13 @@
 // Plays generated sessions on a plain model of the spec, which writes its own record as it goes.
 // The real code gets only that record's text, and is judged by the text of its streams.
 import random
+import ./deduction
+import ./display
 import ./events { Event }
+import ./inventory
 import ./lines { BadInput }
 import ./record
+import ./story
 import ./stream
 
 type Seat = ann | bob | cy
@@ -472,4 +476,85 @@ test "adding or removing a face on any line of a stream is refused at that line"
     edited[at] = flipped
     expect stream.parse(edited.join("\n")) fails BadInput(e) and e.line == at + 1
   }
+}
+
+// `after` is reduced to one of the record's lines.
+data Note { after: u8, text: NoteText }
+
+table NoteText | written: Str       | told: Str {
+  word         | "note"             | "note"
+  face         | "FA"               | "FA"
+  keyword      | `"all"`            | "all"
+  sentence     | `"Round 2, go #1"` | "Round 2, go #1"
+}
+
+// Returns the record with these notes put in, and each note's move and text, in the record's order.
+fn Model.with_notes(self, notes: [Note]) -> (Text, List<(Int, Text)>) {
+  lines = @record.lines()
+  var text = "", move = 0, placed = List<(Int, Text)>()
+  for at, line in lines {
+    text.add("{line}\n")
+    if line.cut(' ').0 is "draw" | "move" | "reveal" | "shuffle" { move += 1 }
+    for note in notes.filter(note => note.after % lines.size == at) {
+      text.add("note {note.text.written}\n")
+      placed.push((move, note.text.told))
+    }
+  }
+
+  (text, placed)
+}
+
+fn received_by(seat: Seat, record_text: Str) -> stream.Stream {
+  stream.parse(stream.split(record.parse(record_text), seat.name).text())
+}
+
+test "a log has each note after its move's other lines, and is otherwise the same" (
+  game: Game,
+  notes: List<Note>,
+  seat: Seat,
+) {
+  model = final_model(distinct_faces, game)
+  (noted, placed) = model.with_notes(notes)
+  plain = received_by(seat, model.record)
+  plain_log = story.tell(plain)
+  var expected = "What {seat.name} saw\n"
+  for move in 0..=plain.last_move() {
+    for line in plain_log.lines() {
+      if line.starts_with("{move}: ") { expected.add("{line}\n") }
+    }
+
+    for (owner, text) in placed {
+      if owner == move { expected.add("{move}: note: {text}\n") }
+    }
+  }
+
+  expect story.tell(received_by(seat, noted)) == expected
+}
+
+// What table, decode and deduce print after each move of a model's record with distinct faces.
+fn printouts(record_text: Str, seat: Seat) -> List<Text> {
+  session = record.parse(record_text)
+  received = received_by(seat, record_text)
+  list = "{distinct_faces.join(" ")} in {Area.all.map(area => area.name).join(" ")}"
+  listed = inventory.parse(list, received.header.zones, received.start_counts())
+  var texts = List<Text>()
+  for move in 0..=received.last_move() {
+    table = session.play.table_after(move) else panic("the record has every move")
+    view = received.view_after(move) else panic("the stream has every move")
+    ranges = deduction.deduce(received, listed, move) else panic("the stream has every move")
+    texts.push(display.true_table(session, table, move))
+    texts.push(display.seat_view(received.header, view, move))
+    texts.push(display.deductions(received.header, listed.faces, ranges, move))
+  }
+
+  texts
+}
+
+test "notes change nothing that table, decode or deduce prints" (
+  game: Game,
+  notes: List<Note>,
+  seat: Seat,
+) {
+  model = final_model(distinct_faces, game)
+  expect printouts(model.with_notes(notes).0, seat) == printouts(model.record, seat)
 }

@@ -40,6 +40,15 @@ done
 "$PROGRAM" log streams/s3.jsonl > story
 tail -n 1 story | grep -q '^100000: '
 
+# The same session with a note after every line, and then 100,000 more on its last move.
+awk '{ print; print "note \"after line " NR "\"" } END { while (n++ < 100000) print "note more" }' \
+  game > noted
+"$PROGRAM" encode noted noted-streams
+"$PROGRAM" log noted-streams/s3.jsonl > noted-story
+test "$(grep -c '^[0-9]*: note: ' noted-story)" = 201010
+grep -qx '54321: note: after line 55331' noted-story
+grep -v '^[0-9]*: note: ' noted-story | cmp - story
+
 # A session as long with no seed, in which nearly every card is open all the time.
 awk 'BEGIN {
   print "seats s0 s1"
