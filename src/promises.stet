@@ -29,6 +29,7 @@ pub proof fn unseen_swap_changes_nothing(
 ) {
   require 0 <= Int(a) < session.faces.size, 0 <= Int(b) < session.faces.size
   require swapped.play == session.play, swapped.faces == session.faces.swapped(Int(a), Int(b))
+  require identical(swapped.notes, session.notes)
   require not ever_sees(session.play, seat, a), not ever_sees(session.play, seat, b)
 
   claim if split(session, seat) returns before and split(swapped, seat) returns after {
@@ -63,7 +64,7 @@ spec fn face_at(session: Session, at: Int) -> Name? {
 
 // A seat can't follow a card through a shuffle of a zone that it can't see. However those shuffles
 // fall, and whatever the faces are, it gets the same events with the same handles. If it's also
-// shown the same faces, its stream is byte for byte the same.
+// shown the same faces and notes, its stream is byte for byte the same.
 pub proof fn hidden_shuffles_leave_no_trail(session: Session, other: Session, seat: Name) {
   require other.play.zones == session.play.zones
   require differ_only_in_hidden_shuffles(
@@ -76,6 +77,7 @@ pub proof fn hidden_shuffles_leave_no_trail(session: Session, other: Session, se
 
   claim if split(session, seat) returns sent
       and split(other, seat) returns other_sent
+      and identical(other.notes, session.notes)
       and every i, step in session.play.steps {
         if is_shown(session.play.zones, step, seat) { face_at(session, i) == face_at(other, i) }
       } {
@@ -227,4 +229,26 @@ pub proof fn later_moves_change_no_deduction(
   require one.messages[last].event is :end(end) and end.move == move
 
   claim if deduce(one, listed, move) returns found { deduce(other, listed, move) == found }
+}
+
+// If two sessions differ only in their notes, so do a seat's streams of them, and it has the same
+// view after each move.
+pub proof fn notes_change_nothing_else(session: Session, other: Session, seat: Name, move: Size) {
+  require other.play == session.play, other.faces == session.faces
+
+  claim if split(session, seat) returns sent and split(other, seat) returns other_sent {
+    sent.header == other_sent.header
+      and sent.messages.size == other_sent.messages.size
+      and every at, message in sent.messages {
+        message.event == other_sent.messages[at].event
+          and message.face == other_sent.messages[at].face
+      }
+  }
+
+  claim if split(session, seat) returns sent and split(other, seat) returns other_sent {
+    sent.view_after(move) == other_sent.view_after(move)
+  }
+
+  decodes_to_its_view(session, seat, move)
+  decodes_to_its_view(other, seat, move)
 }

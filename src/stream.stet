@@ -24,6 +24,9 @@ pub type Stream { pub readonly header: Header, pub readonly messages: List<Messa
   // So do its shuffles.
   claim has_right_shuffles(@header, @messages)
 
+  // Only the end of a move has notes, so a log leaves none out.
+  claim every message in @messages { message.notes.is_empty() or message.event is :end(_) }
+
 // Whether the event's card arrives in a zone that the header says its seat sees, or is revealed to
 // that seat.
 spec fn shows(header: Header, event: Event) -> Bool {
@@ -91,6 +94,15 @@ pub fn split(session: Session, seat: Name) -> Stream {
       card_of(session.play.zones.size, session.play.steps[..i + 1]) is some(card)
         and session.faces.get(Int(card)) == face
         and can_see(session.play.zones, session.play.steps[..i + 1], seat, card)
+    }
+  }
+
+  // Whatever the seat, the end of a move has just that move's notes, in order.
+  claim every message in result.messages {
+    if message.event is :end(end) and session.notes.get(end.move) is some(notes) {
+      message.notes == notes
+    } else {
+      message.notes.is_empty()
     }
   }
 
@@ -175,6 +187,7 @@ pub fn parse(input: [u8]) -> Stream {
       header is some(first) and (message.face is not none) == shows(first, message.event)
     }
 
+    invariant every message in messages { message.notes.is_empty() or message.event is :end(_) }
     invariant if header is some(first) {
       has_right_shuffles(first, messages)
         and view.piles.size == first.zones.size
