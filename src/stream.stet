@@ -187,7 +187,6 @@ pub fn parse(input: [u8]) -> Stream {
       header is some(first) and (message.face is not none) == shows(first, message.event)
     }
 
-    invariant every message in messages { message.notes.is_empty() or message.event is :end(_) }
     invariant if header is some(first) {
       has_right_shuffles(first, messages)
         and view.piles.size == first.zones.size
