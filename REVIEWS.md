@@ -39,3 +39,37 @@ seen by its player, and `/` separates lines.
 6. **Should a stream show that it's whole, and which record it's from?** One that's cut right after a move
    reads as a shorter session, one with a face renamed throughout is accepted, and an `encode` that fails
    partway exits with 3 and leaves only some seats' streams new.
+
+## 2027-01-07, at 5f70dac
+
+**No bug found.** I read the code, and tried what the review above didn't:
+- About 11,000 runs of `deduce` on games of up to 300 moves and ten hands, with true and false lists,
+  against a separate model that follows each handle. Every answer and refusal agreed.
+- `deduce` on 16 more styles of play, such as drafting, deck building, secret votes and 100 face-down
+  zones. 32,000 moves took a second at most, and none of 2,200 random games of 100 cards and 2,000 moves
+  took over 0.05 s. Every answer held the true table.
+- 400 records without notes, on the builds from before each of the last three tickets. The streams were
+  byte for byte the same as today's.
+- Two `encode`s into one folder at once, some killed partway, and `decode` meanwhile. No stream was ever
+  half written, and the next `encode` left no stray file.
+- Every Unicode character in a face, through `encode`, `decode`, `log` and `deduce`, and the names that
+  `deduce` printed read back as a list.
+- Odd command lines, values of `--after`, and folders: nested, linked, and with names that aren't UTF-8.
+- One shuffle of four cards under 4,800 seeds, which gave the 24 orders evenly.
+
+### For the owner to decide
+The six questions above still stand. These records are written in the same way.
+
+7. **Should a named draw be allowed to shift a card whose place is known?** This is like question 1, but
+   needs no second copy, and the card that goes astray isn't open.
+   `cards deck Ace King / cards ann-hand Bomb / shuffle deck / move Bomb from ann-hand to deck at @2 /
+   move Ace from deck to bob-hand / draw from deck to burn`.
+   Say that Bob drew the top card, so the Bomb was burned. Ann's `deduce` says `Bomb burn 1`. With
+   `cards deck King Ace`, the Ace is taken from under the Bomb, and it says `Bomb deck 1`, with no warning.
+8. **Should a `cards` line be refused if it looks miswritten?** Both of these follow the rules, and
+   change the number of cards with no warning. `cards ann-hand Agent #1 Agent #2 King` is one card and a
+   comment. `cards ann-hand 'Red Ten'` is two cards, and so are `‘Red Ten’` and `«Red Ten»`, though curly
+   double quotes are refused.
+9. **Should two `encode`s into one folder take turns?** With two different records for the same seats,
+   both exit with 0, and in 140 of 200 tries the folder was left with some streams from each. As in
+   question 6, nothing in the streams shows that.
