@@ -424,6 +424,61 @@ test "each seat's log tells a move's notes after its other lines" with scenarios
   })
 }
 
+test "a note is withheld from a seat that hasn't seen a face that it names" with scenarios {
+  with_tool(() => {
+    game = """
+      seats ann bob
+      note "The Maid leads"
+      zone deck
+      zone ann-hand seen by ann
+      zone bob-hand seen by bob
+      zone discard seen by all
+      cards deck King "Red Ten" Guard Maid
+      cards ann-hand Maid
+      draw from deck to bob-hand
+      note "Bob drew the King"
+      note "Kingdom rules, with a Queen and a guard"
+      draw from deck to ann-hand
+      note "(Red Ten) is high"
+      note "Red goes first"
+      move King from bob-hand to discard
+      note "the King's turn"
+      note "Guard, or King?"
+      """
+    expect run_command("encode - out", input: game) == CommandResult {}
+    expect run_command("log out/ann.jsonl") == printed("""
+      What ann saw
+      0: deck starts with #1-#4
+      0: ann-hand starts with #5 Maid
+      0: note: The Maid leads
+      1: #1 goes from deck to bob-hand
+      1: note: (withheld)
+      1: note: Kingdom rules, with a Queen and a guard
+      2: #2 "Red Ten" goes from deck to ann-hand
+      2: note: (Red Ten) is high
+      2: note: Red goes first
+      3: #1 King goes from bob-hand to discard
+      3: note: the King's turn
+      3: note: (withheld)
+      """)
+    expect run_command("log out/bob.jsonl") == printed("""
+      What bob saw
+      0: deck starts with #1-#4
+      0: ann-hand starts with #5
+      0: note: (withheld)
+      1: #1 King goes from deck to bob-hand
+      1: note: Bob drew the King
+      1: note: Kingdom rules, with a Queen and a guard
+      2: #2 goes from deck to ann-hand
+      2: note: (withheld)
+      2: note: Red goes first
+      3: #1 King goes from bob-hand to discard
+      3: note: the King's turn
+      3: note: (withheld)
+      """)
+  })
+}
+
 test "decode and deduce pass over notes" with scenarios {
   with_tool(() => {
     expect run_command("encode - out", input: noted_game) == CommandResult {}
