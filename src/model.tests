@@ -478,34 +478,82 @@ test "adding or removing a face on any line of a stream is refused at that line"
   }
 }
 
-// `after` is reduced to one of the record's lines.
-data Note { after: u8, text: NoteText }
+// `after` is reduced to one of the record's lines, and `cards` to two of its cards. Their faces
+// replace the text's $1 and $2.
+data Note { after: u8, text: NoteText, cards: (u8, u8) }
 
-table NoteText | written: Str       | told: Str {
-  word         | "note"             | "note"
-  face         | "FA"               | "FA"
-  keyword      | `"all"`            | "all"
-  sentence     | `"Round 2, go #1"` | "Round 2, go #1"
+table NoteText | written: Str {
+  word         | "note"
+  face         | "$1"
+  keyword      | `"all"`
+  sentence     | `"Round 2, go #1"`
+  gossip       | `"Bob has $1, or is it ($2)?"`
+}
+
+fn Note.written(self, faces: [Text]) -> Text {
+  @text.written
+    .replace("$1", faces[@cards.0 % faces.size])
+    .replace("$2", faces[@cards.1 % faces.size])
 }
 
 // Returns the record with these notes put in, and each note's move and text, in the record's order.
 fn Model.with_notes(self, notes: [Note]) -> (Text, List<(Int, Text)>) {
   lines = @record.lines()
+  faces = @piles.flatten().sorted_by(card => card.id).map(card => card.face)
   var text = "", move = 0, placed = List<(Int, Text)>()
   for at, line in lines {
     text.add("{line}\n")
     if line.cut(' ').0 is "draw" | "move" | "reveal" | "shuffle" { move += 1 }
     for note in notes.filter(note => note.after % lines.size == at) {
-      text.add("note {note.text.written}\n")
-      placed.push((move, note.text.told))
+      text.add("note {note.written(faces)}\n")
+      placed.push((move, note.written(faces).replace("\"", "")))
     }
   }
 
   (text, placed)
 }
 
+fn Model.has_seen(self, seat: Seat, face: Str) -> Bool {
+  @piles.flatten().any(card => card.face == face and card.seen_by.has(seat))
+}
+
 fn received_by(seat: Seat, record_text: Str) -> stream.Stream {
   stream.parse(stream.split(record.parse(record_text), seat.name).text())
+}
+
+test "up to any move, a stream's text has only the faces that its seat has seen, even in notes" (
+  game: Game,
+  notes: List<Note>,
+  seat: Seat,
+  has_copies: Bool,
+) {
+  faces = if has_copies { repeated_faces } else { distinct_faces }
+  models = history(faces, game)
+  text = received_by(seat, models[models.size - 1].with_notes(notes).0).text()
+  for move, model in models {
+    (before, rest) = text.cut_text(`"end","move":` + "{move}}")
+    so_far = before + (rest else panic("the stream has every move")).cut('\n').0
+    for face in faces { expect so_far.contains(face) == model.has_seen(seat, face) }
+  }
+}
+
+test "swapping two cards whose faces a seat never sees, in notes too, leaves its stream the same" (
+  game: Game,
+  notes: List<Note>,
+  seat: Seat,
+  has_copies: Bool,
+) {
+  faces = if has_copies { repeated_faces } else { distinct_faces }
+  model = final_model(faces, game)
+  text = received_by(seat, model.with_notes(notes).0).text()
+  unseen = model.unseen_cards(seat).filter(card => not model.has_seen(seat, card.face))
+  for at, first in unseen {
+    for second in unseen[..at] {
+      var swapped = copy faces
+      swapped.swap(first.id, second.id)
+      expect received_by(seat, final_model(swapped, game).with_notes(notes).0).text() == text
+    }
+  }
 }
 
 test "a log has each note after its move's other lines, and is otherwise the same" (

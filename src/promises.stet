@@ -9,6 +9,7 @@ import ./knowledge {
   shuffled_cards_have_no_faces,
 }
 import ./legal { each_start_is_legal, is_legal }
+import ./notes { names }
 import ./play { Card, Name, Play, Step, Zone }
 import ./record { Session }
 import ./sight { can_see, card_of, is_shown }
@@ -19,7 +20,42 @@ spec fn ever_sees(play: Play, seat: Str, card: Card) -> Bool {
   any i in 0..play.steps.size { can_see(play.zones, play.steps[..i + 1], seat, card) }
 }
 
-// Swapping two cards that a seat never sees leaves its stream byte for byte the same.
+// Whether the note names the face, and the seat can see no copy of it in the first `count` steps.
+spec fn names_unseen(note: Name, face: Name, session: Session, count: Int, seat: Name) -> Bool {
+  require count <= session.play.steps.size
+
+  names(note, face) and every i in 0..count {
+    every card, other in session.faces {
+      other != face
+        or not can_see(session.play.zones, session.play.steps[..i + 1], seat, Card(card))
+    }
+  }
+}
+
+// Whether each note is the same in both sessions, or else names `a` or `b` in both, before the seat
+// has seen a copy. That's what exchanging two such names does to a note.
+spec fn differ_only_in_notes_on(
+  session: Session,
+  other: Session,
+  a: Name,
+  b: Name,
+  seat: Name,
+) -> Bool {
+  every at, step in session.play.steps {
+    if step is :end_move(move) {
+      texts = session.notes.get(move) else []
+      others = other.notes.get(move) else []
+      texts.size == others.size and every i in 0..texts.size {
+        texts[i] == others[i] or every note in [texts[i], others[i]] {
+          names_unseen(note, a, session, at, seat) or names_unseen(note, b, session, at, seat)
+        }
+      }
+    }
+  }
+}
+
+// Swapping two cards that a seat never sees leaves its stream byte for byte the same, whether or
+// not their names are exchanged in the notes too.
 pub proof fn unseen_swap_changes_nothing(
   session: Session,
   swapped: Session,
@@ -29,7 +65,13 @@ pub proof fn unseen_swap_changes_nothing(
 ) {
   require 0 <= Int(a) < session.faces.size, 0 <= Int(b) < session.faces.size
   require swapped.play == session.play, swapped.faces == session.faces.swapped(Int(a), Int(b))
-  require identical(swapped.notes, session.notes)
+  require differ_only_in_notes_on(
+    session,
+    swapped,
+    session.faces[Int(a)],
+    session.faces[Int(b)],
+    seat,
+  )
   require not ever_sees(session.play, seat, a), not ever_sees(session.play, seat, b)
 
   claim if split(session, seat) returns before and split(swapped, seat) returns after {

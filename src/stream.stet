@@ -5,6 +5,7 @@ import ./handles { handles_after, handles_fit_the_table, hides }
 import ./knowledge { is_message, is_view }
 import ./legal { each_start_is_legal }
 import ./lines { BadInput, each_line, mistake }
+import ./notes { names, withheld }
 import ./play { Card, Name, Zone }
 import ./record { Session }
 import ./sight { can_see, card_of, is_shown, sightings }
@@ -97,10 +98,21 @@ pub fn split(session: Session, seat: Name) -> Stream {
     }
   }
 
+  // A note only names a face of the record once the seat has been shown that face.
+  claim every i, message in result.messages {
+    every note in message.notes {
+      note == withheld or every face in session.faces {
+        if names(note, face) {
+          any earlier in result.messages[..i] { earlier.face == face }
+        }
+      }
+    }
+  }
+
   // Whatever the seat, the end of a move has just that move's notes, in order.
   claim every message in result.messages {
-    if message.event is :end(end) and session.notes.get(end.move) is some(notes) {
-      message.notes == notes
+    if message.event is :end(end) and session.notes.get(end.move) is some(texts) {
+      message.notes == texts
     } else {
       message.notes.is_empty()
     }
