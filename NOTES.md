@@ -1,15 +1,14 @@
 # Notes
 
 ## Open questions about the spec
-- **May a note name a card that some seat hasn't seen?** Notes are for the whole table, so I took a note
-  as words that the author says to everyone, like a zone's name, and not as a card's face. Every seat
-  gets it as written. So `note "Bob drew the King"` tells Ann that, and rules 1 and 2 don't guard
-  against it. Refusing such a note, or keeping it from some seats, would also catch `note "whoever has
-  the King leads"`, and would still miss `note "Bob drew the top trump"`.
+- **Should a note be withheld if it may be about an unseen copy of a face that was seen?** Once Ann has
+  seen any Guard, `note "Bob drew the Guard"` reaches her, as the rule on notes says. Swapping just Bob's
+  Guard with an unseen King, in that note too, then changes her stream. I took a swap to exchange the two
+  names on every line, so rule 2 covers a note only while she has seen no copy of either face.
 
 ## Rules that must always hold
-1. My stream never contains a face that I wasn't shown.
-2. Swapping two cards that I never see leaves my stream byte for byte the same.
+1. My stream never contains a face that I wasn't shown, even in a note.
+2. Swapping two cards that I never see, in notes too, leaves my stream byte for byte the same.
 3. After every move, each zone in my view has as many cards as it has on the true table.
 4. I can't follow a card through a shuffle of a zone that I can't see.
 5. My view never shows a wrong face, and never forgets one that I could have followed.
@@ -28,10 +27,13 @@
     streams still read.
 
 ## Other rules
-- To swap two cards is to exchange their names on every line that lists or chooses cards. To swap just
-  one of several copies, a move may have to choose that card by its position.
-- A note's text is never read as a face, so it doesn't name an open card or show `deduce` a card. Like
-  a name, it needs quotes if it's a word such as `top`, and it may be nothing but spaces.
+- To swap two cards is to exchange their names on every line, notes too. To swap just one of several
+  copies, a move may have to choose that card by its position.
+- A face in a note only decides who is told that note. It doesn't end a card's being open or show
+  `deduce` a card. Like a name, a note needs quotes if it's a word such as `top`, and it may be nothing
+  but spaces.
+- A note can name several faces that overlap, so an unseen `Red` withholds "Red Ten" from a seat that has
+  seen the Red Ten. A withheld note isn't sent later, and reads just like one whose text is `(withheld)`.
 - A shuffle of two cards or more breaks the trail for each seat that can't see the zone. A seat that
   sees the zone keeps its handles.
 - Everyone watches which position a card leaves, where it goes and who is shown it. So a player who

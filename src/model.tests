@@ -556,12 +556,15 @@ test "swapping two cards whose faces a seat never sees, in notes too, leaves its
   }
 }
 
-test "a log has each note after its move's other lines, and is otherwise the same" (
+test "a log has each note or its stand-in after its move's other lines, and is otherwise the same" (
   game: Game,
   notes: List<Note>,
   seat: Seat,
+  has_copies: Bool,
 ) {
-  model = final_model(distinct_faces, game)
+  faces = if has_copies { repeated_faces } else { distinct_faces }
+  models = history(faces, game)
+  model = models[models.size - 1]
   (noted, placed) = model.with_notes(notes)
   plain = received_by(seat, model.record)
   plain_log = story.tell(plain)
@@ -572,7 +575,9 @@ test "a log has each note after its move's other lines, and is otherwise the sam
     }
 
     for (owner, text) in placed {
-      if owner == move { expected.add("{move}: note: {text}\n") }
+      if owner != move { continue }
+      is_secret = faces.any(face => text.contains(face) and not models[move].has_seen(seat, face))
+      expected.add("{move}: note: {if is_secret { "(withheld)" } else { text }}\n")
     }
   }
 

@@ -9,7 +9,7 @@ import ./knowledge {
   shuffled_cards_have_no_faces,
 }
 import ./legal { each_start_is_legal, is_legal }
-import ./notes { names }
+import ./notes { gives_away, names }
 import ./play { Card, Name, Play, Step, Zone }
 import ./record { Session }
 import ./sight { can_see, card_of, is_shown }
@@ -77,6 +77,58 @@ pub proof fn unseen_swap_changes_nothing(
   claim if split(session, seat) returns before and split(swapped, seat) returns after {
     if before.text() returns sent and after.text() returns sent_after { sent_after == sent }
   }
+
+  if split(session, seat) returns before and split(swapped, seat) returns after {
+    shown = before.messages.map(each => each.face)
+    prove every at, message in before.messages {
+      message.event == after.messages[at].event and message.face == after.messages[at].face
+    }
+
+    prove after.messages.map(each => each.face) == shown
+    prove is_permutation(session.faces, swapped.faces)
+    prove every face in session.faces { swapped.faces.has(face) }
+    prove every face in swapped.faces { session.faces.has(face) }
+    prove every at, message in before.messages { message.notes == after.messages[at].notes } by {
+      if session.play.steps[at] is :end_move(move) {
+        prove message.event is :end(end) and end.move == move
+        prove every note: Name {
+          gives_away(note, session.faces, shown[..at])
+            == gives_away(note, swapped.faces, shown[..at])
+        }
+
+        prove every note: Name, face: Name {
+          if session.faces.has(face) and names_unseen(note, face, session, at, seat) {
+            gives_away(note, session.faces, shown[..at])
+          }
+        } by {
+          unseen_faces_are_not_sent(note, face, session, before.messages, at, seat)
+        }
+      } else {
+        prove message.event is not :end(_)
+      }
+    }
+  }
+}
+
+proof fn unseen_faces_are_not_sent(
+  note: Name,
+  face: Name,
+  session: Session,
+  messages: [Message],
+  count: Int,
+  seat: Name,
+) {
+  require 0 <= count <= messages.size <= session.play.steps.size
+  require names_unseen(note, face, session, count, seat)
+  require every i, message in messages {
+    if message.face is some(sent) {
+      card_of(session.play.zones.size, session.play.steps[..i + 1]) is some(card)
+        and session.faces.get(Int(card)) == sent
+        and can_see(session.play.zones, session.play.steps[..i + 1], seat, card)
+    }
+  }
+
+  claim not messages.map(each => each.face)[..count].has(face)
 }
 
 // Whether the steps are the same, apart from the outcomes of shuffles in zones that the seat can't
@@ -104,9 +156,20 @@ spec fn face_at(session: Session, at: Int) -> Name? {
   session.faces.get(Int(try card_of(session.play.zones.size, session.play.steps[..at + 1])))
 }
 
+// Whether the sessions have the same notes, and any face that one of those names is in both or in
+// neither.
+spec fn have_same_notes(session: Session, other: Session) -> Bool {
+  identical(other.notes, session.notes) and every _, texts in session.notes {
+    every note in texts {
+      (every face in session.faces { other.faces.has(face) or not names(note, face) })
+        and every face in other.faces { session.faces.has(face) or not names(note, face) }
+    }
+  }
+}
+
 // A seat can't follow a card through a shuffle of a zone that it can't see. However those shuffles
 // fall, and whatever the faces are, it gets the same events with the same handles. If it's also
-// shown the same faces and notes, its stream is byte for byte the same.
+// shown the same faces, and the notes are the same, its stream is byte for byte the same.
 pub proof fn hidden_shuffles_leave_no_trail(session: Session, other: Session, seat: Name) {
   require other.play.zones == session.play.zones
   require differ_only_in_hidden_shuffles(
@@ -119,7 +182,7 @@ pub proof fn hidden_shuffles_leave_no_trail(session: Session, other: Session, se
 
   claim if split(session, seat) returns sent
       and split(other, seat) returns other_sent
-      and identical(other.notes, session.notes)
+      and have_same_notes(session, other)
       and every i, step in session.play.steps {
         if is_shown(session.play.zones, step, seat) { face_at(session, i) == face_at(other, i) }
       } {
@@ -147,6 +210,28 @@ pub proof fn hidden_shuffles_leave_no_trail(session: Session, other: Session, se
     same_handles(zones, session.play.steps[..i], other.play.steps[..i], seat)
     handles_fit_the_table(zones, session.play.steps[..i], seat)
     handles_fit_the_table(zones, other.play.steps[..i], seat)
+  }
+
+  if split(session, seat) returns sent
+      and split(other, seat) returns other_sent
+      and have_same_notes(session, other)
+      and every i, step in session.play.steps {
+        if is_shown(zones, step, seat) { face_at(session, i) == face_at(other, i) }
+      } {
+    shown = sent.messages.map(each => each.face)
+    prove every at, message in sent.messages {
+      message.event == other_sent.messages[at].event
+        and message.face == other_sent.messages[at].face
+    }
+
+    prove other_sent.messages.map(each => each.face) == shown
+    prove every at, message in sent.messages { message.notes == other_sent.messages[at].notes } by {
+      if message.event is :end(end) and session.notes.get(end.move) is some(texts) {
+        prove every note in texts {
+          gives_away(note, session.faces, shown[..at]) == gives_away(note, other.faces, shown[..at])
+        }
+      }
+    }
   }
 }
 

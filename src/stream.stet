@@ -5,7 +5,7 @@ import ./handles { handles_after, handles_fit_the_table, hides }
 import ./knowledge { is_message, is_view }
 import ./legal { each_start_is_legal }
 import ./lines { BadInput, each_line, mistake }
-import ./notes { names, withheld }
+import ./notes { are_screened, names, screen, withheld }
 import ./play { Card, Name, Zone }
 import ./record { Session }
 import ./sight { can_see, card_of, is_shown, sightings }
@@ -109,10 +109,10 @@ pub fn split(session: Session, seat: Name) -> Stream {
     }
   }
 
-  // Whatever the seat, the end of a move has just that move's notes, in order.
-  claim every message in result.messages {
+  // The end of a move has just that move's notes, in order, and no other note is withheld.
+  claim every i, message in result.messages {
     if message.event is :end(end) and session.notes.get(end.move) is some(texts) {
-      message.notes == texts
+      are_screened(message.notes, texts, session.faces, result.messages.map(each => each.face)[..i])
     } else {
       message.notes.is_empty()
     }
@@ -123,11 +123,9 @@ pub fn split(session: Session, seat: Name) -> Stream {
   play = session.play
   events = watch(play.zones, play.steps, seat)
   faces = sightings(play.zones, play.steps, seat).map(seen => seen.map(card => session.face(card)))
-  messages = List.filled_by(events.size, i => Message {
-    event: events[i],
-    face: faces[i],
-    notes: session.notes_at(play.steps[i]),
-  })
+  told = screen(play.steps.map(step => session.notes_at(step)), session.faces, faces)
+  messages =
+    List.filled_by(events.size, i => Message { event: events[i], face: faces[i], notes: told[i] })
 
   prove every count in 0..=messages.size { counts_agree(messages[..count], session, seat) } by {
     messages_keep_count(messages[..count], session, seat)
