@@ -177,6 +177,40 @@ test "open cards can be burned, named and shown as a whole hand" with scenarios 
   })
 }
 
+const four_zones = """
+  seats ann bob
+  zone deck
+  zone burn
+  zone ann-hand seen by ann
+  zone bob-hand seen by bob
+  """
+
+// Gives these lines, from line 6 on, to encode or to table, and expects no stream to be written.
+fn refusal_of(lines: Str) -> CommandResult {
+  write_file("game.txt", "{four_zones}\n{lines}\n")
+  result = run_command(each("encode game.txt out", "table game.txt"))
+  expect read_file("out/ann.jsonl") is none
+  result
+}
+
+test "a named draw that could shift a card whose place is known is a mistake" with scenarios {
+  with_tool(() => {
+    expect refusal_of("""
+      cards deck {each("King Ace", "Ace King")}
+      cards ann-hand Bomb
+      shuffle deck
+      move Bomb from ann-hand to deck at @2
+      move Ace from deck to bob-hand
+      draw from deck to burn
+      """)
+      == refused(
+        1,
+        "game.txt:10: the shuffle on line 8 left Ace open, so it could lie above or below the card "
+          + "at @2 in deck: name it in that shuffle or add a 'seed' line to the setup",
+      )
+  })
+}
+
 test "a seat's name that's too long for a file is a mistake, and changes no stream" with scenarios {
   with_tool(() => {
     longest = "b".repeat(249)
