@@ -62,6 +62,18 @@ pub fn Action.carry_out(
     }
   }
 
+  // In a zone that nobody sees, no move takes an open card by its face while a card that isn't open
+  // lies between two open ones.
+  claim if succeeds and is_unseen(@zone, zones) and @effect is :move(_, _) {
+    every at in (old dealer.steps.size)..dealer.steps.size {
+      if card_of(dealer.table.piles.size, dealer.steps[..at + 1]) is some(card)
+          and (old open).has(card)
+          and @chosen.is_by_face(at - old dealer.steps.size) {
+        not (old open).surround_a_card(old dealer.table.piles[@zone])
+      }
+    }
+  }
+
   // A card stays open until a move or a shuffle names its face.
   claim every card: Card {
     if (old open).has(card) and not open.has(card) {
@@ -79,11 +91,13 @@ pub fn Action.carry_out(
   }
 
   source = zones[@zone]
-  depths = @chosen.depths(written(source.name), dealer.table.piles[@zone], faces)
-  choices = @chosen.choices(depths, dealer.table.piles[@zone])
+  cards = dealer.table.piles[@zone]
+  depths = @chosen.depths(written(source.name), cards, faces)
+  choices = @chosen.choices(depths, cards)
   match @effect {
     :move(target, landing) => {
       if source.is_seen() or zones[target].is_seen() { open.check(choices, source) }
+      if not source.is_seen() { open.check_gap(choices, cards, source, faces) }
       dealer.move_cards(@zone, depths, target, written(zones[target].name), landing)
       open.close_named(choices)
     }

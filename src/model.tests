@@ -213,6 +213,25 @@ fn Model.last_line(self) -> Int { @record.count("\n") }
 
 // Notes whether the last line needs a seed. `to` is none if that line reveals the cards.
 fn Model.judge(edit self, chosen: Chosen, from: Area, to: Area?) {
+  @judge_showing(chosen, from, to)
+  if from.viewers.is_empty() and to is not none { @judge_gap(chosen, from) }
+}
+
+// Only the first refusal counts.
+fn Model.refuse(edit self, shuffle: Int, card: Str, advice: Str) {
+  if @refusal is not none { return }
+  message =
+    "the shuffle on line {shuffle} left {card} open, {advice} or add a 'seed' line to the setup"
+  @refusal = BadInput { line: @last_line(), message }
+}
+
+fn Model.place(self, card: ModelCard, area: Area) -> Text {
+  "@{depth_of(card, @piles[Int(area)]) + 1} in {area.name}"
+}
+
+fn has_open(cards: [ModelCard]) -> Bool { cards.any(card => card.opened_at is not none) }
+
+fn Model.judge_showing(edit self, chosen: Chosen, from: Area, to: Area?) {
   needs_no_face = if from.viewers.is_empty() {
     to is some(target) and target.viewers.is_empty()
   } else {
@@ -221,11 +240,21 @@ fn Model.judge(edit self, chosen: Chosen, from: Area, to: Area?) {
 
   for card in chosen.cards {
     shuffle = card.opened_at else continue
-    if needs_no_face or chosen.by_face.has(card.id) or @refusal is not none { continue }
-    place = "@{depth_of(card, @piles[Int(from)]) + 1} in {from.name}"
-    advice = "name the card by its face or add a 'seed' line to the setup"
-    message = "the shuffle on line {shuffle} left the card at {place} open, so {advice}"
-    @refusal = BadInput { line: @last_line(), message }
+    if needs_no_face or chosen.by_face.has(card.id) { continue }
+    @refuse(shuffle, "the card at {@place(card, from)}", "so name the card by its face")
+  }
+}
+
+fn Model.judge_gap(edit self, chosen: Chosen, from: Area) {
+  pile = copy @piles[Int(from)]
+  for card in chosen.cards.filter(card => chosen.by_face.has(card.id)) {
+    shuffle = card.opened_at else continue
+    for depth, other in pile {
+      if other.opened_at is none and has_open(pile[..depth]) and has_open(pile[depth + 1..]) {
+        doubt = "so it could lie above or below the card at {@place(other, from)}"
+        @refuse(shuffle, card.face, "{doubt}: name it in that shuffle")
+      }
+    }
   }
 }
 
@@ -413,21 +442,65 @@ test "later moves only add to a stream" (before: Game, after: List<Action>, seat
 // The record of a model with seed 0, with another line in place of its `seed` line.
 fn Model.record_with(self, line: Str) -> Text { @record.replace("seed 0", line) }
 
+// Plays the actions that a record with no seed may have, expects the model's refusal of each of the
+// others, and returns those refusals.
+fn refusals_of(faces: [Text], actions: [Action]) -> List<BadInput> {
+  var model = Model.new(faces, 0), refusals = List<BadInput>()
+  for action in actions {
+    var next = copy model
+    if not next.play(action) { continue }
+    if next.refusal is some(refusal) {
+      expect record.parse(next.record_with("")) fails BadInput(e) and e == refusal
+      refusals.push(refusal)
+    } else {
+      expect record.parse(next.record_with("")).play == record.parse(next.record).play
+      model = next
+    }
+  }
+
+  refusals
+}
+
 test "with no seed, a line is refused just when it breaks the rule on open cards" (
   shuffled: List<Area>,
   actions: List<Action>,
   has_copies: Bool,
 ) {
-  var model = Model.new(if has_copies { repeated_faces } else { distinct_faces }, 0)
-  for action in shuffled.map(area => Action.open_shuffle(area, none)) + actions {
-    var next = copy model
-    if not next.play(action) { continue }
-    if next.refusal is some(refusal) {
-      expect record.parse(next.record_with("")) fails BadInput(e) and e == refusal
-    } else {
-      expect record.parse(next.record_with("")).play == record.parse(next.record).play
-      model = next
-    }
+  faces = if has_copies { repeated_faces } else { distinct_faces }
+  _ = refusals_of(faces, shuffled.map(area => Action.open_shuffle(area, none)) + actions)
+}
+
+// Generated actions seldom name a card, so most of these do.
+fn random_action(edit rng: random.Rng) -> Action {
+  areas: List<Area> = [:deck, :deck, :deck, :aside] + Area.all
+  from = areas[rng.below(areas.size)]
+  to = areas[rng.below(areas.size)]
+  picks = List.filled_by(1 + rng.below(2), _ => Pick {
+    depth: u8(rng.below(256)),
+    is_by_face: rng.below(4) > 0,
+  })
+
+  choice: Choice = if rng.below(6) == 0 { :every_card } else { :listed(picks) }
+  match rng.below(10) {
+    0 => :open_shuffle(from, none)
+    1 => :open_shuffle(from, choice)
+    2 => :show(choice, from, :only([Seat.all[rng.below(3)]]))
+    3 => :draw(from, 1, to)
+    else => :move(choice, from, to, :position(u8(rng.below(256))))
+  }
+}
+
+test "long games with no seed meet each rule on open cards, and are refused as the model is" {
+  var rng = random.new(0), refusals = List<BadInput>()
+  for game in 0..400 {
+    actions = List.filled_by(40, _ => random_action(edit rng))
+    refusals.append(
+      refusals_of(if game % 4 > 0 { repeated_faces } else { distinct_faces }, actions)
+    )
+  }
+
+  for words in ["so name the card", "above or below"] {
+    expect refusals.count(refusal => refusal.message.contains(words)) >= 50
   }
 }
 

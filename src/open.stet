@@ -1,7 +1,7 @@
 // A card is open if a shuffle put it somewhere that the record doesn't give. Unless the record asks
 // the tool to deal, no line may show such a card as if the record had chosen it.
-import ./lines { mistake }
-import ./play { Card, Zone }
+import ./lines { Mistake, mistake }
+import ./play { Card, Name, Zone }
 import ./selection { Choice }
 import ./words { written }
 
@@ -14,6 +14,15 @@ pub type OpenCards {
 
 pub spec fn OpenCards.has(self, card: Card) -> Bool {
   0 <= Int(card) < @shuffle_lines.size and @shuffle_lines[Int(card)] is not none
+}
+
+// Whether a card that isn't open lies between two that are.
+pub spec fn OpenCards.surround_a_card(self, pile: [Card]) -> Bool {
+  any depth, card in pile {
+    not @has(card)
+      and (any above in pile[..depth] { @has(above) })
+      and any below in pile[depth..] { @has(below) }
+  }
 }
 
 pub fn OpenCards.new() -> OpenCards { OpenCards {} }
@@ -57,8 +66,39 @@ pub fn OpenCards.check(self, choices: [Choice], zone: Zone) {
   for choice in choices {
     line = @shuffle_lines[Int(choice.card)] else continue
     if choice.way is :by_face or (choice.way is :by_all and zone.is_seen()) { continue }
-    card = "the card at @{choice.depth + 1} in {written(zone.name)}"
-    advice = "name the card by its face or add a 'seed' line to the setup"
-    fail mistake("the shuffle on line {line} left {card} open, so {advice}")
+    fail left_open(line, "the card at {place(choice.depth, zone)}", "so name the card by its face")
   }
+}
+
+// Fails if a move names an open card of this pile, which nobody sees, and the made-up place of that
+// card could decide where one that isn't open ends up.
+pub fn OpenCards.check_gap(self, choices: [Choice], pile: [Card], zone: Zone, faces: [Name]) {
+  claim fails
+    == (@surround_a_card(pile)
+      and any choice in choices { choice.way is :by_face and @has(choice.card) })
+
+  for choice in choices {
+    if choice.way is not :by_face { continue }
+    line = @shuffle_lines[Int(choice.card)] else continue
+    depth = @surrounded_depth(pile) else return
+    doubt = "so it could lie above or below the card at {place(depth, zone)}"
+    fail left_open(line, written(faces[Int(choice.card)]), "{doubt}: name it in that shuffle")
+  }
+}
+
+// The depth of the highest card that isn't open and lies between two that are.
+fn OpenCards.surrounded_depth(self, pile: [Card]) -> Size? {
+  claim (result is not none) == @surround_a_card(pile)
+
+  first = try pile.find_where(card => @is_open(card))
+  last = try pile.find_last_where(card => @is_open(card))
+  first + try pile[first..last].find_where(card => not @is_open(card))
+}
+
+fn OpenCards.is_open(self, card: Card) -> Bool { @shuffle_lines[Int(card)] is not none }
+
+fn place(depth: Size, zone: Zone) -> Text { "@{depth + 1} in {written(zone.name)}" }
+
+fn left_open(line: Int, card: Str, advice: Str) -> Mistake {
+  mistake("the shuffle on line {line} left {card} open, {advice} or add a 'seed' line to the setup")
 }

@@ -213,6 +213,26 @@ test "the last shuffle that left the card open is blamed" {
     == (10, 8)
 }
 
+test "an open card can't be moved by its face while another card lies between two open ones" {
+  buried = "shuffle deck\nmove Y from hand to deck at @2"
+  line = each("move A from deck to hand", "move A from deck to deck", "move Y A from deck to hand")
+  expect open_card_in("{buried}\n{line}") == (8, 6)
+  expect open_card_in("seed 0\n{buried}\n{line}") is none
+  expect open_card_in("{buried.replace("deck\n", "deck to A\n")}\n{line}") is none
+  expect open_card_in("{buried.replace("@2", each("top", "bottom"))}\n{line}") is none
+}
+
+test "a card between two open ones stops no other kind of line" {
+  line = each(
+    "move Y from deck to hand",
+    "reveal A in deck to bob",
+    "shuffle deck to A",
+    "draw from deck to deck at bottom",
+    "shuffle hand\nmove Y from deck to hand at @2\nmove X from hand to deck",
+  )
+  expect open_card_in("shuffle deck\nmove Y from hand to deck at @2\n{line}") is none
+}
+
 test "a note belongs to the move above it, and doesn't end the setup" {
   session = parse("""
     seats ann

@@ -58,6 +58,11 @@ pub spec fn Selection.names(self, face: Name?) -> Bool {
   self is :listed(picks) and any pick in picks { pick is :face(named) and face == named }
 }
 
+// Whether it gives a face for the card that it chooses after `at` others.
+pub spec fn Selection.is_by_face(self, at: Int) -> Bool {
+  self is :listed(picks) and picks.get(at) is some(:face(_))
+}
+
 // How many cards it chooses of a pile of this size.
 pub spec fn Selection.count(self, size: Int) -> Int {
   match self {
