@@ -211,6 +211,24 @@ test "a named draw that could shift a card whose place is known is a mistake" wi
   })
 }
 
+test "a face that could mean an open copy or a known one is a mistake" with scenarios {
+  with_tool(() => {
+    expect refusal_of("""
+      cards deck Guard King
+      cards ann-hand Guard
+      shuffle deck
+      draw from deck to burn
+      move Guard from ann-hand to deck at bottom
+      {each("move Guard from deck to bob-hand", "reveal Guard in deck to bob")}
+      """)
+      == refused(
+        1,
+        "game.txt:11: the shuffle on line 8 left another Guard open, so it could lie above the one at "
+          + "@2 in deck: name it in that shuffle, choose @2 or add a 'seed' line to the setup",
+      )
+  })
+}
+
 test "a seat's name that's too long for a file is a mistake, and changes no stream" with scenarios {
   with_tool(() => {
     longest = "b".repeat(249)
