@@ -32,17 +32,20 @@ fn Game.views(self, spares: Size) -> List<List<Text>>? {
   })
 }
 
-// Adds lines at random, and keeps those that are accepted in both deals. Returns the first moves
-// after which `shown` differs for some seat's view of some zone.
-fn Game.first_difference(take self, seed: u64, lines: [Text], shown: fn([Text]) -> Text) -> Text? {
-  var rng = random.new(seed), game = self
-  spares = 2 + rng.below(20)
-  for _ in 0..60 {
-    next = Game { ..game, moves: "{game.moves}{lines[rng.below(lines.size)]}\n" }
-    one = next.views(1) else continue
-    other = next.views(spares) else continue
-    if one.map(pile => shown(pile)) != other.map(pile => shown(pile)) { return next.moves }
-    game = next
+// Plays short games of lines that are drawn at random, and keeps each line that's accepted in both
+// deals. Returns the first moves after which `shown` differs for some seat's view of some zone.
+fn Game.first_difference(self, lines: [Text], shown: fn([Text]) -> Text) -> Text? {
+  var rng = random.new(0)
+  for _ in 0..2000 {
+    var game = copy self
+    spares = 2 + rng.below(20)
+    for _ in 0..15 {
+      next = Game { ..game, moves: "{game.moves}{lines[rng.below(lines.size)]}\n" }
+      one = next.views(1) else continue
+      other = next.views(spares) else continue
+      if one.map(pile => shown(pile)) != other.map(pile => shown(pile)) { return next.moves }
+      game = next
+    }
   }
 
   none
@@ -58,11 +61,24 @@ fn moves_from(zone: Str, choices: [Text]) -> List<Text> {
 const positions: List<Text> = ["top", "top 2", "bottom", "@2", "all"]
 const hidden_shuffles: List<Text> = ["shuffle deck", "shuffle deck to top", "shuffle burn"]
 
-test "while no seat sees an open card, each view has the same faces in the same places in any deal" (
-  seed: u64,
-) {
-  game = Game { deck: ["A", "B", "C", "D"], hand: ["X", "Y"] }
-  choices = game.deck + game.hand + ["A B", "X A"] + positions
-  lines = ["deck", "burn", "hand"].flat_map(zone => moves_from(zone, choices)) + hidden_shuffles
-  expect game.first_difference(seed, lines, pile => pile.join(" ")) is none
+test "while no seat sees an open card, no deal changes which face a view has in which place" {
+  game = each(
+    Game { deck: ["A", "B", "C", "D"], hand: ["X", "Y"] },
+    Game { deck: ["A", "B", "X"], hand: ["X", "A"] },
+    Game { deck: ["A", "B", "A", "B"], hand: ["A", "B", "X"] },
+  )
+  pairs: List<Text> = ["A B", "X A", "A A"]
+  choices = game.deck + game.hand + pairs + positions
+  lines = (
+    ["deck", "burn", "hand"].flat_map(zone => moves_from(zone, choices)) + hidden_shuffles
+  ).filter(line => not pairs.any(pair => line == "move {pair} from deck to deck at @2"))
+  expect game.first_difference(lines, pile => pile.join(" ")) is none
+}
+
+// The test above leaves this kind of line out, since a line is only judged on the table before it.
+test "a line that puts its first card among the open ones, and then names one, is left to the deal" {
+  moves = "shuffle deck\nmove X from hand to deck at bottom\nmove X A from deck to deck at @2"
+  game = Game { deck: ["A", "B"], hand: ["X"], moves }
+  decks = List.filled_by(20, spares => game.views(spares + 1).map(views => views[0].join(" ")))
+  expect Set.of(decks) == Set.of([some(Text("X ? ?")), some(Text("? ? X"))])
 }
