@@ -58,7 +58,9 @@
 - A face names one card. In `move Ace @2`, the card at @2 is chosen by position, even if it's an Ace.
 - A mistake about open cards gives the first such card that the line chooses, and the last shuffle in
   which that card was one of two or more unnamed. An open card that's the only one that a later shuffle
-  leaves unnamed stays open, and the earlier shuffle is still the one that's given.
+  leaves unnamed stays open, and the earlier shuffle is still the one that's given. A mistake about
+  copies gives the shuffle of the open copy that the setup lists first. If a line breaks several rules on
+  open cards, its message is for the first that README.md lists.
 - A line that finds no cards, such as `move all` from an empty zone, still counts as a move.
 - Adding moves to a record only adds lines to its streams. So a stream that's cut off right after a
   move reads as a shorter session, and one that's cut off anywhere else is refused.

@@ -74,6 +74,18 @@ pub fn Action.carry_out(
     }
   }
 
+  // Nor does a face there find a card that isn't open, under one that is, in a move or a reveal
+  // that leaves out an open copy.
+  claim if succeeds and is_unseen(@zone, zones) and @effect is not :shuffle {
+    pile = old dealer.table.piles[@zone]
+    if @chosen.depths(written(zones[@zone].name), pile, faces) returns depths
+        and @chosen.choices(depths, pile) returns choices {
+      every at, choice in choices {
+        not (@chosen.is_by_face(at) and (old open).could_hide_a_copy(choice, choices, pile, faces))
+      }
+    }
+  }
+
   // A card stays open until a move or a shuffle names its face.
   claim every card: Card {
     if (old open).has(card) and not open.has(card) {
@@ -97,12 +109,17 @@ pub fn Action.carry_out(
   match @effect {
     :move(target, landing) => {
       if source.is_seen() or zones[target].is_seen() { open.check(choices, source) }
-      if not source.is_seen() { open.check_gap(choices, cards, source, faces) }
+      if not source.is_seen() {
+        open.check_gap(choices, cards, source, faces)
+        open.check_copies(choices, cards, source, faces)
+      }
+
       dealer.move_cards(@zone, depths, target, written(zones[target].name), landing)
       open.close_named(choices)
     }
     :reveal(seats) => {
       open.check(choices, source)
+      if not source.is_seen() { open.check_copies(choices, cards, source, faces) }
       dealer.show_cards(@zone, depths, seats)
     }
     :shuffle => {
@@ -165,13 +182,18 @@ pub proof fn exchanging_names_changes_no_step(
       a,
       b,
     )
+  }
 
+  if action.zone < dealer.table.piles.size and action.zone < zones.size {
     pile = dealer.table.piles[action.zone]
-    if action.zone < zones.size
-        and action.chosen.depths(written(zones[action.zone].name), pile, faces) returns depths
+    if action.chosen.depths(written(zones[action.zone].name), pile, faces) returns depths
         and action.chosen.choices(depths, pile) returns choices
         and other.chosen.choices(depths, pile) returns other_choices {
       prove other_choices == choices
+      prove every choice in choices {
+        open.could_hide_a_copy(choice, choices, pile, faces)
+          == open.could_hide_a_copy(choice, choices, pile, other_faces)
+      }
     }
   }
 }

@@ -214,7 +214,9 @@ fn Model.last_line(self) -> Int { @record.count("\n") }
 // Notes whether the last line needs a seed. `to` is none if that line reveals the cards.
 fn Model.judge(edit self, chosen: Chosen, from: Area, to: Area?) {
   @judge_showing(chosen, from, to)
-  if from.viewers.is_empty() and to is not none { @judge_gap(chosen, from) }
+  if not from.viewers.is_empty() { return }
+  if to is not none { @judge_gap(chosen, from) }
+  @judge_copies(chosen, from)
 }
 
 // Only the first refusal counts.
@@ -254,6 +256,20 @@ fn Model.judge_gap(edit self, chosen: Chosen, from: Area) {
         doubt = "so it could lie above or below the card at {@place(other, from)}"
         @refuse(shuffle, card.face, "{doubt}: name it in that shuffle")
       }
+    }
+  }
+}
+
+fn Model.judge_copies(edit self, chosen: Chosen, from: Area) {
+  left = @piles.flatten().filter(card => not chosen.cards.any(other => other.id == card.id))
+  for card in chosen.cards.filter(card => chosen.by_face.has(card.id) and card.opened_at is none) {
+    depth = depth_of(card, @piles[Int(from)])
+    if not has_open(@piles[Int(from)][..depth]) { continue }
+    for other in left.filter(other => other.face == card.face).sorted_by(other => other.id) {
+      shuffle = other.opened_at else continue
+      doubt = "so it could lie above the one at {@place(card, from)}"
+      advice = "name it in that shuffle, choose @{depth + 1}"
+      @refuse(shuffle, "another {card.face}", "{doubt}: {advice}")
     }
   }
 }
@@ -492,14 +508,14 @@ fn random_action(edit rng: random.Rng) -> Action {
 
 test "long games with no seed meet each rule on open cards, and are refused as the model is" {
   var rng = random.new(0), refusals = List<BadInput>()
-  for game in 0..400 {
+  for game in 0..600 {
     actions = List.filled_by(40, _ => random_action(edit rng))
     refusals.append(
       refusals_of(if game % 4 > 0 { repeated_faces } else { distinct_faces }, actions)
     )
   }
 
-  for words in ["so name the card", "above or below"] {
+  for words in ["so name the card", "above or below", "above the one"] {
     expect refusals.count(refusal => refusal.message.contains(words)) >= 50
   }
 }

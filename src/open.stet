@@ -18,11 +18,33 @@ pub spec fn OpenCards.has(self, card: Card) -> Bool {
 
 // Whether a card that isn't open lies between two that are.
 pub spec fn OpenCards.surround_a_card(self, pile: [Card]) -> Bool {
+  opaque
+
   any depth, card in pile {
     not @has(card)
       and (any above in pile[..depth] { @has(above) })
       and any below in pile[depth..] { @has(below) }
   }
+}
+
+// Whether the choice isn't open but lies under an open card, while an open card that the line
+// doesn't choose has the same face.
+pub spec fn OpenCards.could_hide_a_copy(
+  self,
+  choice: Choice,
+  choices: [Choice],
+  pile: [Card],
+  faces: [Name],
+) -> Bool {
+  opaque
+
+  not @has(choice.card)
+    and (any depth, above in pile { depth < choice.depth and @has(above) })
+    and any card, line in @shuffle_lines {
+      line is not none
+        and faces.get(card) == faces.get(Int(choice.card))
+        and not choices.any(other => other.card == Card(card))
+    }
 }
 
 pub fn OpenCards.new() -> OpenCards { OpenCards {} }
@@ -93,6 +115,48 @@ fn OpenCards.surrounded_depth(self, pile: [Card]) -> Size? {
   first = try pile.find_where(card => @is_open(card))
   last = try pile.find_last_where(card => @is_open(card))
   first + try pile[first..last].find_where(card => not @is_open(card))
+}
+
+// Fails if a face finds a card of this pile, which nobody sees, that isn't open, when another deal
+// could have put an open copy above it.
+pub fn OpenCards.check_copies(self, choices: [Choice], pile: [Card], zone: Zone, faces: [Name]) {
+  claim fails == any choice in choices {
+    choice.way is :by_face and @could_hide_a_copy(choice, choices, pile, faces)
+  }
+
+  chosen = Set.of(choices.map(choice => choice.card))
+  for at, choice in choices {
+    invariant every earlier in choices[..at] {
+      not (earlier.way is :by_face and @could_hide_a_copy(earlier, choices, pile, faces))
+    }
+
+    if choice.way is not :by_face or not @is_buried(choice, pile) { continue }
+    face = faces[Int(choice.card)]
+    line = @line_of_open_copy(face, chosen, faces) else continue
+    doubt = "so it could lie above the one at {place(choice.depth, zone)}"
+    advice = "name it in that shuffle, choose @{choice.depth + 1}"
+    fail left_open(line, "another {written(face)}", "{doubt}: {advice}")
+  }
+}
+
+fn OpenCards.is_buried(self, choice: Choice, pile: [Card]) -> Bool {
+  claim result
+    == (not @has(choice.card) and any depth, above in pile { depth < choice.depth and @has(above) })
+
+  not @is_open(choice.card) and pile[..choice.depth].any(above => @is_open(above))
+}
+
+// The line of the shuffle that left the first card with this face open, apart from those chosen.
+fn OpenCards.line_of_open_copy(self, face: Name, chosen: Set<Card>, faces: [Name]) -> Int? {
+  claim (result is not none) == any card, line in @shuffle_lines {
+    line is not none and faces.get(card) == face and not chosen.has(Card(card))
+  }
+
+  for card, line in @shuffle_lines {
+    if line is not none and faces[card] == face and not chosen.has(Card(card)) { return line }
+  }
+
+  none
 }
 
 fn OpenCards.is_open(self, card: Card) -> Bool { @shuffle_lines[Int(card)] is not none }

@@ -233,6 +233,23 @@ test "a card between two open ones stops no other kind of line" {
   expect open_card_in("shuffle deck\nmove Y from hand to deck at @2\n{line}") is none
 }
 
+test "a face can't find a copy under an open card while another copy is open anywhere" {
+  buried = "shuffle deck\nmove X from hand to deck at bottom"
+  line = each("move X from deck to hand", "move X from deck to deck", "reveal X in deck to bob")
+  expect open_card_in("{buried}\n{line}") is none
+  expect open_card_in("{buried}\nshuffle hand\n{line}") == (9, 8)
+  expect open_card_in("seed 0\n{buried}\nshuffle hand\n{line}") is none
+  expect open_card_in("{buried}\nshuffle hand to X\n{line}") is none
+  expect open_card_in("{buried}\nshuffle hand\n{line.replace("X", "@5")}") is none
+  expect open_card_in("{buried.replace("bottom", "top")}\nshuffle hand\n{line}") is none
+}
+
+test "a line may take a copy from under an open card if it takes every open copy too" {
+  buried = "cards deck X\nshuffle deck\nmove X from hand to deck at bottom"
+  expect open_card_in("{buried}\nmove X X from deck to hand") is none
+  expect open_card_in("{buried}\nshuffle hand\nmove X X from deck to hand") == (10, 9)
+}
+
 test "a note belongs to the move above it, and doesn't end the setup" {
   session = parse("""
     seats ann
