@@ -229,6 +229,22 @@ test "a face that could mean an open copy or a known one is a mistake" with scen
   })
 }
 
+test "a burn that would make a seat sure of a made-up card is a mistake" with scenarios {
+  with_tool(() => {
+    expect refusal_of("""
+      cards ann-hand Ace King
+      shuffle ann-hand
+      move all from ann-hand to deck
+      draw from deck to burn
+      """)
+      == refused(
+        1,
+        "game.txt:9: the shuffle on line 7 left the card at @1 in deck open, and a seat knows an open "
+          + "card there, so name the card, here or in that shuffle, or add a 'seed' line to the setup",
+      )
+  })
+}
+
 test "a seat's name that's too long for a file is a mistake, and changes no stream" with scenarios {
   with_tool(() => {
     longest = "b".repeat(249)
