@@ -82,3 +82,17 @@ test "a line that puts its first card among the open ones, and then names one, i
   decks = List.filled_by(20, spares => game.views(spares + 1).map(views => views[0].join(" ")))
   expect Set.of(decks) == Set.of([some(Text("X ? ?")), some(Text("? ? X"))])
 }
+
+test "when seats see open cards, no deal changes which zone a view has a face in" {
+  game = Game { deck: ["A", "B", "C"], hand: ["X", "Y"] }
+  faces = game.deck + game.hand
+  peeks = faces.flat_map(face => ["deck", "burn"].map(zone => "reveal {face} in {zone} to bob"))
+
+  // No card is named as it leaves the hand, since its made-up place there may still shift another.
+  lines = ["deck", "burn"].flat_map(zone => moves_from(zone, faces + positions))
+    + moves_from("hand", positions)
+    + hidden_shuffles
+    + List.filled(10, Text("shuffle hand"))
+    + peeks
+  expect game.first_difference(lines, pile => pile.sorted().join(" ")) is none
+}
