@@ -1,9 +1,10 @@
 // A move of a record, once its words have been read. This is the only place where faces steer a
 // session, which they do by choosing cards.
 import ./dealer { Dealer, Landing }
+import ./legal { are_depths }
 import ./open { OpenCards }
 import ./play { Card, Name, Step, Zone }
-import ./selection { Selection, exchange_picks_the_same, exchanged }
+import ./selection { Choice, Selection, exchange_picks_the_same, exchanged }
 import ./sight { card_of }
 import ./words { written }
 
@@ -86,6 +87,21 @@ pub fn Action.carry_out(
     }
   }
 
+  // Nor does a move take an open card from there by its position while a seat knows the face of
+  // one.
+  claim if succeeds
+      and is_unseen(@zone, zones)
+      and @effect is :move(_, _)
+      and @chosen is not :every_card {
+    every at in (old dealer.steps.size)..dealer.steps.size {
+      if card_of(dealer.table.piles.size, dealer.steps[..at + 1]) is some(card)
+          and (old open).has(card)
+          and not @chosen.is_by_face(at - old dealer.steps.size) {
+        not (old open).have_a_known_face(old dealer.table.piles[@zone])
+      }
+    }
+  }
+
   // A card stays open until a move or a shuffle names its face.
   claim every card: Card {
     if (old open).has(card) and not open.has(card) {
@@ -102,30 +118,68 @@ pub fn Action.carry_out(
     }
   }
 
-  source = zones[@zone]
   cards = dealer.table.piles[@zone]
-  depths = @chosen.depths(written(source.name), cards, faces)
+  depths = @chosen.depths(written(zones[@zone].name), cards, faces)
   choices = @chosen.choices(depths, cards)
-  match @effect {
-    :move(target, landing) => {
-      if source.is_seen() or zones[target].is_seen() { open.check(choices, source) }
-      if not source.is_seen() {
-        open.check_gap(choices, cards, source, faces)
-        open.check_copies(choices, cards, source, faces)
-      }
+  @effect.check(zones[@zone], choices, cards, open, zones, faces)
+  @effect.apply(@zone, depths, choices, line, edit dealer, edit open, zones)
+}
 
-      dealer.move_cards(@zone, depths, target, written(zones[target].name), landing)
+// Fails if choosing these cards of the source's pile breaks a rule on open cards.
+fn Effect.check(
+  self,
+  source: Zone,
+  choices: [Choice],
+  pile: [Card],
+  open: OpenCards,
+  zones: [Zone],
+  faces: [Name],
+) {
+  match self {
+    :move(target, _) => {
+      if source.is_seen() or zones[target].is_seen() { open.check(choices, source) }
+      if source.is_seen() { return }
+      open.check_gap(choices, pile, source, faces)
+      open.check_copies(choices, pile, source, faces)
+      open.check_positions(choices, pile, source)
+    }
+    :reveal(_) => {
+      open.check(choices, source)
+      if not source.is_seen() { open.check_copies(choices, pile, source, faces) }
+    }
+    :shuffle => {}
+  }
+}
+
+// No face gets this far.
+fn Effect.apply(
+  self,
+  zone: Size,
+  depths: List<Size>,
+  choices: [Choice],
+  line: Int,
+  edit dealer: Dealer,
+  edit open: OpenCards,
+  zones: [Zone],
+) {
+  proved require dealer.move > 0 and zone < dealer.table.piles.size
+  proved require are_depths(depths, dealer.table.piles[zone].size)
+
+  match self {
+    :move(target, landing) => {
+      dealer.move_cards(zone, depths, target, written(zones[target].name), landing)
       open.close_named(choices)
+      if zones[zone].is_seen() { open.show(choices) }
     }
     :reveal(seats) => {
-      open.check(choices, source)
-      if not source.is_seen() { open.check_copies(choices, cards, source, faces) }
-      dealer.show_cards(@zone, depths, seats)
+      dealer.show_cards(zone, depths, seats)
+      open.show(choices)
     }
     :shuffle => {
-      dealer.shuffle(@zone, depths)
+      dealer.shuffle(zone, depths)
       open.close_named(choices)
-      open.leave_open(dealer.table.piles[@zone][depths.size..], line)
+      open.leave_open(dealer.table.piles[zone][depths.size..], line)
+      if not zones[zone].is_seen() { open.hide(dealer.table.piles[zone]) }
     }
   }
 }

@@ -214,9 +214,9 @@ fn Model.last_line(self) -> Int { @record.count("\n") }
 // Notes whether the last line needs a seed. `to` is none if that line reveals the cards.
 fn Model.judge(edit self, chosen: Chosen, from: Area, to: Area?) {
   @judge_showing(chosen, from, to)
-  if not from.viewers.is_empty() { return }
-  if to is not none { @judge_gap(chosen, from) }
-  @judge_copies(chosen, from)
+  if from.viewers.is_empty() and to is not none { @judge_gap(chosen, from) }
+  if from.viewers.is_empty() { @judge_copies(chosen, from) }
+  if to is not none and chosen.words != "all" { @judge_positions(chosen, from) }
 }
 
 // Only the first refusal counts.
@@ -271,6 +271,15 @@ fn Model.judge_copies(edit self, chosen: Chosen, from: Area) {
       advice = "name it in that shuffle, choose @{depth + 1}"
       @refuse(shuffle, "another {card.face}", "{doubt}: {advice}")
     }
+  }
+}
+
+fn Model.judge_positions(edit self, chosen: Chosen, from: Area) {
+  if not has_open(@piles[Int(from)].filter(card => card.knows.size > 0)) { return }
+  for card in chosen.cards.filter(card => not chosen.by_face.has(card.id)) {
+    shuffle = card.opened_at else continue
+    advice = "and a seat knows an open card there, so name the card, here or in that shuffle,"
+    @refuse(shuffle, "the card at {@place(card, from)}", advice)
   }
 }
 
@@ -515,7 +524,7 @@ test "long games with no seed meet each rule on open cards, and are refused as t
     )
   }
 
-  for words in ["so name the card", "above or below", "above the one"] {
+  for words in ["by its face", "above or below", "above the one", "a seat knows"] {
     expect refusals.count(refusal => refusal.message.contains(words)) >= 50
   }
 }

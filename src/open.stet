@@ -6,9 +6,11 @@ import ./selection { Choice }
 import ./words { written }
 
 // `shuffle_lines` is indexed by Card. For an open card, it has the line of the last shuffle that
-// left it open.
+// left it open. So is `is_known`. For a card in a zone that nobody sees, it says whether some
+// seat's view has the face.
 pub type OpenCards {
   pub readonly shuffle_lines: List<Int?> = [],
+  pub readonly is_known: List<Bool> = [],
   pub readonly has_seed: Bool = false,
 }
 
@@ -47,9 +49,19 @@ pub spec fn OpenCards.could_hide_a_copy(
     }
 }
 
+// Whether some seat's view has the face of an open card in this pile, which nobody sees.
+pub spec fn OpenCards.have_a_known_face(self, pile: [Card]) -> Bool {
+  opaque
+
+  any card in pile { @has(card) and @is_known.get(Int(card)) == true }
+}
+
 pub fn OpenCards.new() -> OpenCards { OpenCards {} }
 
-pub fn OpenCards.add_card(edit self) { @shuffle_lines.push(none) }
+pub fn OpenCards.add_card(edit self) {
+  @shuffle_lines.push(none)
+  @is_known.push(false)
+}
 
 // From now on, no shuffle leaves a card open.
 pub fn OpenCards.leave_to_seed(edit self) { @has_seed = true }
@@ -75,6 +87,17 @@ pub fn OpenCards.close_named(edit self, choices: [Choice]) {
   for choice in choices {
     if choice.way is :by_face { @shuffle_lines[Int(choice.card)] = none }
   }
+}
+
+// Some seat sees these cards, and can follow them from here.
+pub fn OpenCards.show(edit self, choices: [Choice]) {
+  for choice in choices { @is_known[Int(choice.card)] = true }
+}
+
+// This pile, which nobody sees, is shuffled. A lone card has nothing to hide among.
+pub fn OpenCards.hide(edit self, pile: [Card]) {
+  if pile.size < 2 { return }
+  for card in pile { @is_known[Int(card)] = false }
 }
 
 // Fails unless a line may choose these cards of `zone` in a move or a reveal that some seat sees.
@@ -157,6 +180,22 @@ fn OpenCards.line_of_open_copy(self, face: Name, chosen: Set<Card>, faces: [Name
   }
 
   none
+}
+
+// Fails if a move takes an open card from this pile by its position, when a seat knows the face of
+// an open card there, and so would watch where the made-up order sends it.
+pub fn OpenCards.check_positions(self, choices: [Choice], pile: [Card], zone: Zone) {
+  claim fails
+    == (@have_a_known_face(pile)
+      and any choice in choices { choice.way is :by_position and @has(choice.card) })
+
+  for choice in choices {
+    if choice.way is not :by_position { continue }
+    line = @shuffle_lines[Int(choice.card)] else continue
+    if not pile.any(card => @is_known[Int(card)] and @is_open(card)) { return }
+    advice = "and a seat knows an open card there, so name the card, here or in that shuffle,"
+    fail left_open(line, "the card at {place(choice.depth, zone)}", advice)
+  }
 }
 
 fn OpenCards.is_open(self, card: Card) -> Bool { @shuffle_lines[Int(card)] is not none }

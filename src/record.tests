@@ -250,6 +250,27 @@ test "a line may take a copy from under an open card if it takes every open copy
   expect open_card_in("{buried}\nshuffle hand\nmove X X from deck to hand") == (10, 9)
 }
 
+test "an open card can't be moved by position while a seat knows an open card in its zone" {
+  known = each("shuffle deck\nreveal A in deck to bob", "shuffle hand\nmove all from hand to deck")
+  line = each("draw from deck to burn", "move @2 from deck to deck at bottom")
+  expect open_card_in("zone burn\n{known}\n{line}") == (9, 7)
+  expect open_card_in("seed 0\nzone burn\n{known}\n{line}") is none
+  expect open_card_in("zone burn\n{known}\nshuffle deck{each("", " to all")}\n{line}") is none
+}
+
+test "a known card stops no draw once it's named or elsewhere, nor one of a card that isn't open" {
+  peek = "zone burn\nshuffle deck to D\nreveal A in deck to bob"
+  expect open_card_in("{peek}\ndraw from deck to burn") is none
+  expect open_card_in("{peek}\ndraw 2 from deck to burn") == (9, 7)
+  expect open_card_in("{peek}\nmove A from deck to deck\ndraw 4 from deck to burn") is none
+  expect open_card_in("{peek}\nmove all from deck to burn\ndraw from burn to deck") == (10, 7)
+}
+
+test "a shuffle of a lone open card doesn't hide it from a seat that knows it" {
+  lone = "zone burn\nshuffle hand\nmove X X from hand to deck\nmove all from hand to burn"
+  expect open_card_in("{lone}\nshuffle burn\ndraw from burn to deck") == (11, 7)
+}
+
 test "a note belongs to the move above it, and doesn't end the setup" {
   session = parse("""
     seats ann
