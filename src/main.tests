@@ -245,6 +245,46 @@ test "a burn that would make a seat sure of a made-up card is a mistake" with sc
   })
 }
 
+test "a miswritten cards line is a mistake" with scenarios {
+  with_tool(() => {
+    expect refusal_of("cards deck Ace   # 1 copy\ncards ann-hand Agent #1 Agent #2 King")
+      == refused(
+        1,
+        "game.txt:7: #1 would start a comment, so put the whole name in double quotes, "
+          + "or a space after the #",
+      )
+    expect refusal_of("cards ann-hand 'Red Ten'") == refused(
+      1,
+      "game.txt:6: ' doesn't quote a name, so put the whole name in straight double quotes",
+    )
+  })
+}
+
+test "lines that come close to those mistakes are accepted" with scenarios {
+  with_tool(() => {
+    game = """
+      {four_zones}
+      cards deck Ace King Maid Guard   # 4 cards, and 'no' #5
+      cards ann-hand Bomb "Agent #1" Fool's
+      shuffle deck   #1
+      move Bomb from ann-hand to deck at bottom
+      move Ace from deck to bob-hand
+      move Bomb from deck to ann-hand
+      reveal King in deck to ann
+      move King from deck to burn
+      move Maid from deck to bob-hand
+      draw from deck to burn
+      """
+    expect run_command("table -", input: game) == printed("""
+      The true table after move 8
+      deck      0
+      burn      2  Guard, King
+      ann-hand  3  Bomb, "Agent #1", Fool's
+      bob-hand  2  Maid, Ace
+      """)
+  })
+}
+
 test "a seat's name that's too long for a file is a mistake, and changes no stream" with scenarios {
   with_tool(() => {
     longest = "b".repeat(249)
