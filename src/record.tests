@@ -349,3 +349,46 @@ test "a record that looks like another is the same play, or else is refused" {
     }
   }
 }
+
+// The ways that an author might mark where a name begins and ends.
+table Quotes | left: Str | right: Str {
+  bare       | ""        | ""
+  double     | `"`       | `"`
+  single     | "'"       | "'"
+  curly      | "‘"       | "’"
+  curly_pair | "“"       | "”"
+  angled     | "«"       | "»"
+  french     | "« "      | " »"
+}
+
+// A face that ends in # is given a number.
+table Meant | face: Str {
+  word      | "Ace"
+  owner     | "Fool's"
+  sharp     | "C#7"
+  number    | "#"
+  numbered  | "Agent #"
+  phrase    | "Red Ten"
+}
+
+test "a cards line gives just the cards that its author meant, or else is refused" (
+  cards: List<(Meant, u8, Quotes)>,
+  has_commas: Bool,
+) {
+  var faces = List<Text>(), names = List<Text>()
+  for (meant, number, quotes) in cards.first_items(3) {
+    // Two bare words are the way to write two cards.
+    if quotes is :bare and meant is :phrase { continue }
+    face = if meant.face.ends_with("#") { "{meant.face}{number}" } else { "{meant.face}" }
+    faces.push(face)
+    names.push("{quotes.left}{face}{quotes.right}")
+  }
+
+  line = "cards deck King {names.join(if has_commas { "," } else { " " })}"
+  session = parse("seats ann\nzone deck\n{line}") catch e {
+    expect e.line == 3
+    return
+  }
+
+  expect session.faces[1..] == faces
+}
