@@ -51,6 +51,7 @@
 - What a word processor puts in is refused where it could be misread. Outside quotes and comments,
   that's a curly double quote, an unusual space such as a no-break one, or an invisible character that
   starts a word. Only LF or CR LF ends a line, and any other line break in a line is a mistake.
+- The rule on a `cards` line's words covers its zone's name too, and only the digits 0 to 9.
 - The names of all zones, and who sees each, are in every stream. Comments and the seed are in none.
 - A record always gives the same streams. If there are several `seed` lines, the last counts. All
   shuffles draw on the seed in turn, so naming more or fewer cards in one can change how later ones

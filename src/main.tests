@@ -783,6 +783,13 @@ test "deduce refuses a bad request" with scenarios {
   })
 }
 
+test "a list and a printed name need no quotes for what only a cards line refuses" with scenarios {
+  with_tool(() => {
+    expect deduced("zone deck\ncards deck \"'Tis\"", "'Tis in deck #1")
+      == printed("ann's deductions at the start\n'Tis  deck 1")
+  })
+}
+
 test "a table with no cards needs no list" with scenarios {
   with_tool(() => {
     expect deduced("zone deck", "") == printed("ann's deductions at the start")

@@ -161,6 +161,7 @@ fn Reader.read_zone(edit self, edit words: Words) {
 fn Reader.read_cards(edit self, edit words: Words) {
   proved require @dealer.move == 0
 
+  words.refuse_miswritten_names()
   zone = @read_zone_name(edit words)
   for face in words.names("a face") {
     @dealer.add_card(Card(@faces.size), zone)

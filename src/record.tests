@@ -392,3 +392,25 @@ test "a cards line gives just the cards that its author meant, or else is refuse
 
   expect session.faces[1..] == faces
 }
+
+test "on a cards line, no bare word starts with another kind of quote, or with # and a digit" {
+  quote = each("'", "‘", "«")
+  line = each("cards deck E,{quote}F", "cards deck {quote}", "cards {quote}my deck E")
+  expect mistake_in(line)
+    == "{quote} doesn't quote a name, so put the whole name in straight double quotes"
+  expect mistake_in(each("cards deck #12", "cards deck E,#12th", `cards deck "E" #12 "F`))
+    == "#12 would start a comment, so put the whole name in double quotes, or a space after the #"
+  expect faces_after("cards deck \"{quote}E\" \"#1\" F#1 G' ’H #x #1 'I")
+    == "A B C D {quote}E #1 F#1 G' ’H|X Y X"
+}
+
+test "other lines may still have such words" {
+  expect faces_after("""
+    #1 is a comment
+    zone 'pile #2
+    cards "'pile" "'Tis" "«E"
+    note ‘so #3
+    move 'Tis «E from 'pile to hand #4
+    """)
+    == "A B C D|«E 'Tis X Y X|"
+}

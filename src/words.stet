@@ -6,13 +6,15 @@ import ./play { Name }
 
 const separators = ascii_set(" \t,")
 const word_ends = ascii_set(" \t,\"")
+const decimal_digits = ascii_set("0123456789")
 
 // These are names only in quotes.
 const keywords: List<Text> = ["all", "at", "bottom", "from", "in", "to", "top"]
 
 data Word { text: Text, is_quoted: Bool }
 
-pub type Words { words: List<Word>, next: Size = 0 }
+// `comment_number` has any digits that come right after the # of the line's comment.
+pub type Words { words: List<Word>, comment_number: Text = "", next: Size = 0 }
 
 pub fn Words.of(line: Str) -> Words {
   // Otherwise a comment would hide what looks like the next line.
@@ -23,7 +25,11 @@ pub fn Words.of(line: Str) -> Words {
   var scanner = scan.new(line), words = List<Word>()
   loop {
     scanner.skip_while(separators)
-    if scanner.is_at_end() or scanner.eat("#") { return Words { words } }
+    if scanner.is_at_end() { return Words { words } }
+    if scanner.eat("#") {
+      return Words { words, comment_number: scanner.eat_while(decimal_digits) }
+    }
+
     if scanner.eat("\"") {
       words.push(Word { text: scanner.eat_until('"'), is_quoted: true })
       if not scanner.eat("\"") { fail mistake("a quote isn't closed") }
@@ -59,6 +65,21 @@ fn misleading(c: Char) -> Mistake {
 }
 
 fn code_point(c: Char) -> Text { "U+{Int(c).hex(4).upper_ascii()}" }
+
+// Fails if the line looks as if it has a name that it wouldn't be read as, such as 'Red Ten' or
+// Agent #1.
+pub fn Words.refuse_miswritten_names(self) {
+  for word in @words {
+    if not word.is_quoted and word.text.chars.first() is some(c) and c is '\'' | '‘' | '«' {
+      fail mistake("{c} doesn't quote a name, so put the whole name in straight double quotes")
+    }
+  }
+
+  if not @comment_number.is_empty() {
+    advice = "put the whole name in double quotes, or a space after the #"
+    fail mistake("#{@comment_number} would start a comment, so {advice}")
+  }
+}
 
 pub fn Words.is_at_end(self) -> Bool { @next >= @words.size }
 
@@ -123,7 +144,7 @@ fn is_reserved(word: Str) -> Bool {
   word.starts_with("@") or keywords.any(keyword => keyword == word)
 }
 
-// Returns a name as a record would have it, which is in quotes if it needs them.
+// Returns a name as a move would have it, which is in quotes if it needs them.
 pub fn written(name: Str) -> Text {
   needs_quotes = is_reserved(name)
     or name.starts_with("#")
