@@ -49,6 +49,17 @@ test "$(grep -c '^[0-9]*: note: ' noted-story)" = 201010
 grep -qx '54321: note: after line 55331' noted-story
 grep -v '^[0-9]*: note: ' noted-story | cmp - story
 
+# The same again with notes that name faces. Seat s3 is never shown the Joker, and card0 is drawn by s0
+# and reaches the discard pile in move 4.
+awk 'NR == 3 { print "zone box\ncards box Joker" }
+  { print }
+  NR > 1010 { print "note \"card0 at line " NR "\"\nnote \"no Joker at line " NR "\"" }' game > gossip
+"$PROGRAM" encode gossip gossip-streams
+if grep -q Joker gossip-streams/s3.jsonl; then echo 's3 was told of the Joker'; exit 1; fi
+"$PROGRAM" log gossip-streams/s3.jsonl > gossip-story
+test "$(grep -c '^[0-9]*: note: (withheld)$' gossip-story)" = 100003
+test "$(grep -c '^[0-9]*: note: card0 ' gossip-story)" = 99997
+
 # A session as long with no seed, in which nearly every card is open all the time.
 awk 'BEGIN {
   print "seats s0 s1"
@@ -71,3 +82,23 @@ code=0
 test $code = 1
 test ! -s shown
 grep -qF 'unseeded:101004: the shuffle on line 101001 ' refusal
+
+# Another, in which each line has to be checked against a whole deck of open cards.
+awk 'BEGIN {
+  print "seats s0 s1\nzone deck\nzone hand seen by s0\ncards hand Bomb"
+  for (card = 0; card < 1000; card++) print "cards deck card" card
+  print "shuffle deck"
+  for (turn = 0; turn < 25000; turn++) {
+    print "move Bomb from hand to deck at @999"
+    print "draw from deck to deck at @2"
+    print "reveal Bomb in deck to s1"
+    print "move Bomb from deck to hand"
+  }
+}' > buried
+
+"$PROGRAM" encode buried buried-streams
+printf 'move Bomb from hand to deck at @999\nmove card7 from deck to hand\n' >> buried
+code=0
+"$PROGRAM" table buried > shown 2> refusal || code=$?
+test $code = 1
+grep -qF 'buried:101007: the shuffle on line 1005 left card7 open' refusal
