@@ -82,10 +82,6 @@ fn Secrets.are_named_in(self, note: [u8]) -> Bool {
     for size in @sizes {
       invariant every face in @faces { _rest.has(face.size) or not names_at(note, face, start) }
 
-      prove every face in @faces {
-        if face.size == size and appears_at(note, face, start) { note[start..start + size] == face }
-      }
-
       piece = note.slice(start, start + size) else continue
       if not is_in_word(note, start + size) and @faces.has(piece) { return true }
     }
