@@ -25,6 +25,7 @@
     line of a log.
 13. A record without notes gives the same streams as before there were notes, byte for byte, and those
     streams still read.
+14. A record that's accepted gives the streams that earlier versions gave, apart from withheld notes.
 
 ## Other rules
 - To swap two cards is to exchange their names on every line, notes too. To swap just one of several

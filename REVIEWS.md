@@ -73,3 +73,7 @@ The six questions above still stand. These records are written in the same way.
 9. **Should two `encode`s into one folder take turns?** With two different records for the same seats,
    both exit with 0, and in 140 of 200 tries the folder was left with some streams from each. As in
    question 6, nothing in the streams shows that.
+
+## What the owner has since decided
+Questions 1, 2, 3, 7 and 8 are settled: those records are refused, and that note is withheld, as
+README.md says. Questions 4, 5, 6 and 9 stay as they are.

@@ -1,13 +1,14 @@
 // A card is open if a shuffle put it somewhere that the record doesn't give. Unless the record asks
-// the tool to deal, no line may show such a card as if the record had chosen it.
+// the tool to deal, no line may show such a card as if the record had chosen it. The other checks
+// here refuse lines in which its made-up place would decide what a seat knows.
 import ./lines { Mistake, mistake }
 import ./play { Card, Name, Zone }
 import ./selection { Choice }
 import ./words { written }
 
-// `shuffle_lines` is indexed by Card. For an open card, it has the line of the last shuffle that
-// left it open. So is `is_known`. For a card in a zone that nobody sees, it says whether some
-// seat's view has the face.
+// Both lists are indexed by Card. For an open card, `shuffle_lines` has the line of the last
+// shuffle that left it open. For a card in a zone that nobody sees, `is_known` says whether some
+// seat's view has its face.
 pub type OpenCards {
   pub readonly shuffle_lines: List<Int?> = [],
   pub readonly is_known: List<Bool> = [],
