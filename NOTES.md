@@ -1,49 +1,31 @@
 # Notes
 
-## Open questions about the spec
-- **Should a note be withheld if it may be about an unseen copy of a face that was seen?** Once Ann has
-  seen any Guard, `note "Bob drew the Guard"` reaches her, as the rule on notes says. Swapping just Bob's
-  Guard with an unseen King, in that note too, then changes her stream. I took a swap to exchange the two
-  names on every line, so rule 2 covers a note only while she has seen no copy of either face.
-
 ## Rules that must always hold
 1. My stream never contains a face that I wasn't shown, even in a note.
-2. Swapping two cards that I never see, in notes too, leaves my stream byte for byte the same.
+2. Swapping two cards that I never see leaves my stream byte for byte the same. That covers their names
+   in a note only while I've seen no copy of either face.
 3. After every move, each zone in my view has as many cards as it has on the true table.
 4. I can't follow a card through a shuffle of a zone that I can't see.
 5. My view never shows a wrong face, and never forgets one that I could have followed.
 6. A record with a mistake in it changes none of my streams.
 7. Without a `seed` line, no open card leaves a zone that nobody sees for one that a seat sees, or is
    revealed there, unless that line names its face.
-8. `decode` and `log` never show a face that the stream's first line says its seat couldn't have seen.
-9. A stream is accepted only if each `shuffle` message is for two or more cards in a zone that its seat
-   doesn't see, and no `reorder` is. `decode`, `log` and `deduce` refuse the same streams.
-10. `deduce` never refuses a true list, and every face's true count in every zone lies within its
-    answer, where an omitted zone means 0.
-11. Later moves never change what a seat could work out after move N.
-12. Adding or removing notes changes nothing that `decode`, `deduce` or `table` prints, and no other
+8. `decode`, `log` and `deduce` accept the same streams, and none whose faces or shuffles contradict what
+   its first line says the seat sees.
+9. `deduce` never refuses a true list, and every face's true count in every zone lies within its
+   answer, where an omitted zone means 0.
+10. Later moves never change what a seat could work out after move N.
+11. Adding or removing notes changes nothing that `decode`, `deduce` or `table` prints, and no other
     line of a log.
-13. A record without notes gives the same streams as before there were notes, byte for byte, and those
-    streams still read.
-14. A record that's accepted gives the streams that earlier versions gave, apart from withheld notes.
 
 ## Other rules
-- To swap two cards is to exchange their names on every line, notes too. To swap just one of several
-  copies, a move may have to choose that card by its position.
-- A face in a note only decides who is told that note. It doesn't end a card's being open or show
-  `deduce` a card. Like a name, a note needs quotes if it's a word such as `top`, and it may be nothing
-  but spaces.
+- To swap just one of several copies of a face, a move may have to choose that card by its position.
+- A face in a note doesn't end a card's being open. A note may be nothing but spaces.
 - A note can name several faces that overlap, so an unseen `Red` withholds "Red Ten" from a seat that has
   seen the Red Ten. A withheld note isn't sent later, and reads just like one whose text is `(withheld)`.
-- A shuffle of two cards or more breaks the trail for each seat that can't see the zone. A seat that
-  sees the zone keeps its handles.
 - Everyone watches which position a card leaves, where it goes and who is shown it. So a player who
   wants to hide which card they chose has to shuffle their hand first, and a card can't go into a deck
   at a secret depth.
-- A view holds no deduced face: only what the seat saw and could follow by eye.
-- A face means its highest copy, which can decide whether an onlooker still knows a card in that hand.
-- `encode` deletes no stream of a seat that has left the record, and nothing in that stream shows that
-  it's from an earlier session.
 - A seat's name may only have letters, digits, `-`, `_` and characters outside ASCII, up to 249
   bytes, and two seats can't differ only in case, since each names a file.
 - No name can be empty, or hold a double quote or a control character. Commas separate words as spaces
@@ -53,10 +35,8 @@
   that's a curly double quote, an unusual space such as a no-break one, or an invisible character that
   starts a word. Only LF or CR LF ends a line, and any other line break in a line is a mistake.
 - The rule on a `cards` line's words covers its zone's name too, and only the digits 0 to 9.
-- The names of all zones, and who sees each, are in every stream. Comments and the seed are in none.
-- A record always gives the same streams. If there are several `seed` lines, the last counts. All
-  shuffles draw on the seed in turn, so naming more or fewer cards in one can change how later ones
-  fall.
+- The names of all zones, and who sees each, are in every stream. The seed is in none.
+- A record always gives the same streams. If there are several `seed` lines, the last counts.
 - A face names one card. In `move Ace @2`, the card at @2 is chosen by position, even if it's an Ace.
 - A mistake about open cards gives the first such card that the line chooses, and the last shuffle in
   which that card was one of two or more unnamed. An open card that's the only one that a later shuffle
@@ -64,12 +44,9 @@
   copies gives the shuffle of the open copy that the setup lists first. If a line breaks several rules on
   open cards, its message is for the first that README.md lists.
 - A line that finds no cards, such as `move all` from an empty zone, still counts as a move.
-- Adding moves to a record only adds lines to its streams. So a stream that's cut off right after a
-  move reads as a shorter session, and one that's cut off anywhere else is refused.
-- `encode` creates its folder, replaces the seats' streams one whole file at a time, and leaves other
-  files alone. If it fails partway, some seats may still have their old streams. It refuses to
-  replace the file that it was given as RECORD, or one with the same contents. It can't tell where a
-  record came from if a pipeline changed it on the way.
+- Adding moves to a record only adds lines to its streams.
+- `encode` refuses to replace the file that it was given as RECORD, or one with the same contents. It
+  can't tell where a record came from if a pipeline changed it on the way.
 - `deduce` looks for trouble in this order: the stream, the list's lines, the list's counts, a move that
   isn't there, and then the faces. Damage anywhere in the stream is refused, even after move N, but a
   face that's only seen after move N isn't held against the list.
