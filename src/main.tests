@@ -245,6 +245,32 @@ test "a burn that would make a seat sure of a made-up card is a mistake" with sc
   })
 }
 
+test "one line can't name a known card and then an open one around it, unless there's a seed"
+    with scenarios {
+  with_tool(() => {
+    cards = "cards deck Ace King\ncards burn Guard Maid\ncards ann-hand Guard"
+    moves = """
+      shuffle deck
+      shuffle burn
+      move Guard from ann-hand to deck at @2
+      move Guard Ace from deck to bob-hand
+      move Maid from burn to ann-hand
+      """
+    expect refusal_of("{cards}\n{moves}") == refused(
+      1,
+      "game.txt:12: the shuffle on line 9 left Ace open, so it could lie above or below the card "
+        + "at @2 in deck: name it in that shuffle or add a 'seed' line to the setup",
+    )
+    expect run_command("table -", input: "{four_zones}\n{cards}\nseed 0\n{moves}") == printed("""
+      The true table after move 5
+      deck      1  King
+      burn      1  Guard
+      ann-hand  1  Maid
+      bob-hand  2  Ace, Guard
+      """)
+  })
+}
+
 test "a miswritten cards line is a mistake" with scenarios {
   with_tool(() => {
     expect refusal_of("cards deck Ace   # 1 copy\ncards ann-hand Agent #1 Agent #2 King")
@@ -301,6 +327,9 @@ test "encode doesn't replace its record, and reports a folder that it can't writ
     write_file("bob.jsonl", example)
     expect run_command("encode bob.jsonl .") == refused(2, "bob's stream would replace the record")
     expect read_file("ann.jsonl") is none
+    write_file("out/bob.jsonl", example)
+    expect run_command("encode out/bob.jsonl out")
+      == refused(2, "bob's stream would replace the record")
     expect run_command("encode - game", input: example)
       == refused(3, `not every stream was written: "game": it isn't a folder`)
   })
@@ -417,6 +446,15 @@ test "a stream whose faces contradict its first line is refused" with scenarios 
   })
 }
 
+test "a stream that's cut off in a move is refused, even for an earlier move" with scenarios {
+  with_tool(() => {
+    write_file("box", "Ace in deck")
+    write_file("ann.jsonl", drawn_card("}", `,"face":"Ace"}`).cut_last('\n').0)
+    expect run_command(reading_command())
+      == refused(1, "ann.jsonl: the stream is cut off in move 1")
+  })
+}
+
 // Ann's stream of a deck whose top card is shown to her, and which is then shuffled as `event`
 // says.
 fn shuffled_deck(event: Str) -> Text {
@@ -461,6 +499,55 @@ test "log retells a stream" with scenarios {
       9: bob-hand is shuffled, so #15, #12 Baron become #21, #22 in some order
       10: #22 goes from bob-hand to deck at @6
       """)
+  })
+}
+
+test "a seat that sees a shuffled hand follows its cards, and another seat loses them"
+    with scenarios {
+  with_tool(() => {
+    game = """
+      seats ann bob
+      zone deck
+      zone ann-hand seen by ann
+      zone bob-hand seen by bob
+      zone "side pile"
+      cards deck Guard Red King Maid
+      cards ann-hand Guard "Red Ten"
+      draw from deck to bob-hand
+      note "Bob drew the Guard"
+      note "Red Ten is high"
+      shuffle ann-hand to "Red Ten" Guard
+      move bottom from ann-hand to "side pile"
+      shuffle "side pile"
+      move bottom 2 from deck to ann-hand at @2
+      reveal top in deck to all
+      note "Red Ten is high"
+      """
+    expect run_command("encode - out", input: game) == CommandResult {}
+    expect run_command("log out/ann.jsonl") == printed("""
+      What ann saw
+      0: deck starts with #1-#4
+      0: ann-hand starts with #5 Guard, #6 "Red Ten"
+      1: #1 goes from deck to bob-hand
+      1: note: Bob drew the Guard
+      1: note: (withheld)
+      2: ann-hand is shuffled, and holds #6 "Red Ten", #5 Guard
+      3: #5 Guard goes from ann-hand to "side pile"
+      4: "side pile" is shuffled, and holds #5 Guard
+      5: #3 King goes from deck to ann-hand at @2
+      5: #4 Maid goes from deck to ann-hand at @2
+      6: #2 Red in deck is shown to ann, bob
+      6: note: Red Ten is high
+      """)
+    expect run_command("decode out/bob.jsonl") == printed("""
+      bob's view after move 6
+      deck         1  #2 Red
+      ann-hand     3  #7, #4, #3
+      bob-hand     1  #1 Guard
+      "side pile"  1  #8
+      """)
+    expect run_command("decode out/bob.jsonl --after 7")
+      == refused(2, "there's no move 7, since the last is 6")
   })
 }
 
