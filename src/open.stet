@@ -6,17 +6,15 @@ import ./play { Card, Name, Zone }
 import ./selection { Choice }
 import ./words { written }
 
-// Both lists are indexed by Card. For an open card, `shuffle_lines` has the line of the last
-// shuffle that left it open. For a card in a zone that nobody sees, `is_known` says whether some
-// seat's view has its face.
-pub type OpenCards {
-  pub readonly shuffle_lines: List<Int?> = [],
-  pub readonly is_known: List<Bool> = [],
-  pub readonly has_seed: Bool = false,
-}
+// `opened_at` is the line of the last shuffle that left the card open, or none if it isn't open.
+// For a card in a zone that nobody sees, `is_known` says whether some seat's view has its face.
+pub data Status { opened_at: Int? = none, is_known: Bool = false }
+
+// `statuses` is indexed by Card.
+pub type OpenCards { pub readonly statuses: List<Status> = [], pub readonly has_seed: Bool = false }
 
 pub spec fn OpenCards.has(self, card: Card) -> Bool {
-  0 <= Int(card) < @shuffle_lines.size and @shuffle_lines[Int(card)] is not none
+  0 <= Int(card) < @statuses.size and @statuses[Int(card)].opened_at is not none
 }
 
 // Whether a card that isn't open lies between two that are.
@@ -43,8 +41,8 @@ pub spec fn OpenCards.could_hide_a_copy(
 
   not @has(choice.card)
     and (any depth, above in pile { depth < choice.depth and @has(above) })
-    and any card, line in @shuffle_lines {
-      line is not none
+    and any card, status in @statuses {
+      status.opened_at is not none
         and faces.get(card) == faces.get(Int(choice.card))
         and not choices.any(other => other.card == Card(card))
     }
@@ -54,15 +52,12 @@ pub spec fn OpenCards.could_hide_a_copy(
 pub spec fn OpenCards.have_a_known_face(self, pile: [Card]) -> Bool {
   opaque
 
-  any card in pile { @has(card) and @is_known.get(Int(card)) == true }
+  any card in pile { @has(card) and @statuses[Int(card)].is_known }
 }
 
 pub fn OpenCards.new() -> OpenCards { OpenCards {} }
 
-pub fn OpenCards.add_card(edit self) {
-  @shuffle_lines.push(none)
-  @is_known.push(false)
-}
+pub fn OpenCards.add_card(edit self) { @statuses.push(Status {}) }
 
 // From now on, no shuffle leaves a card open.
 pub fn OpenCards.leave_to_seed(edit self) { @has_seed = true }
@@ -75,7 +70,7 @@ pub fn OpenCards.leave_open(edit self, unnamed: [Card], line: Int) {
   }
 
   if @has_seed or unnamed.size < 2 { return }
-  for card in unnamed { @shuffle_lines[Int(card)] = line }
+  for card in unnamed { @statuses[Int(card)].opened_at = line }
 }
 
 pub fn OpenCards.close_named(edit self, choices: [Choice]) {
@@ -86,19 +81,19 @@ pub fn OpenCards.close_named(edit self, choices: [Choice]) {
   }
 
   for choice in choices {
-    if choice.way is :by_face { @shuffle_lines[Int(choice.card)] = none }
+    if choice.way is :by_face { @statuses[Int(choice.card)].opened_at = none }
   }
 }
 
 // Some seat sees these cards, and can follow them from here.
 pub fn OpenCards.show(edit self, choices: [Choice]) {
-  for choice in choices { @is_known[Int(choice.card)] = true }
+  for choice in choices { @statuses[Int(choice.card)].is_known = true }
 }
 
 // This pile, which nobody sees, is shuffled. A lone card has nothing to hide among.
 pub fn OpenCards.hide(edit self, pile: [Card]) {
   if pile.size < 2 { return }
-  for card in pile { @is_known[Int(card)] = false }
+  for card in pile { @statuses[Int(card)].is_known = false }
 }
 
 // Fails unless a line may choose these cards of `zone` in a move or a reveal that some seat sees.
@@ -110,7 +105,7 @@ pub fn OpenCards.check(self, choices: [Choice], zone: Zone) {
   }
 
   for choice in choices {
-    line = @shuffle_lines[Int(choice.card)] else continue
+    line = @statuses[Int(choice.card)].opened_at else continue
     if choice.way is :by_face or (choice.way is :by_all and zone.is_seen()) { continue }
     fail left_open(line, "the card at {place(choice.depth, zone)}", "so name the card by its face")
   }
@@ -125,7 +120,7 @@ pub fn OpenCards.check_gap(self, choices: [Choice], pile: [Card], zone: Zone, fa
 
   for choice in choices {
     if choice.way is not :by_face { continue }
-    line = @shuffle_lines[Int(choice.card)] else continue
+    line = @statuses[Int(choice.card)].opened_at else continue
     depth = @surrounded_depth(pile) else return
     doubt = "so it could lie above or below the card at {place(depth, zone)}"
     fail left_open(line, written(faces[Int(choice.card)]), "{doubt}: name it in that shuffle")
@@ -172,12 +167,13 @@ fn OpenCards.is_buried(self, choice: Choice, pile: [Card]) -> Bool {
 
 // The line of the shuffle that left the first card with this face open, apart from those chosen.
 fn OpenCards.line_of_open_copy(self, face: Name, chosen: Set<Card>, faces: [Name]) -> Int? {
-  claim (result is not none) == any card, line in @shuffle_lines {
-    line is not none and faces.get(card) == face and not chosen.has(Card(card))
+  claim (result is not none) == any card, status in @statuses {
+    status.opened_at is not none and faces.get(card) == face and not chosen.has(Card(card))
   }
 
-  for card, line in @shuffle_lines {
-    if line is not none and faces[card] == face and not chosen.has(Card(card)) { return line }
+  for card, status in @statuses {
+    line = status.opened_at else continue
+    if faces[card] == face and not chosen.has(Card(card)) { return line }
   }
 
   none
@@ -192,14 +188,14 @@ pub fn OpenCards.check_positions(self, choices: [Choice], pile: [Card], zone: Zo
 
   for choice in choices {
     if choice.way is not :by_position { continue }
-    line = @shuffle_lines[Int(choice.card)] else continue
-    if not pile.any(card => @is_known[Int(card)] and @is_open(card)) { return }
+    line = @statuses[Int(choice.card)].opened_at else continue
+    if not pile.any(card => @statuses[Int(card)].is_known and @is_open(card)) { return }
     advice = "and a seat knows an open card there, so name the card, here or in that shuffle,"
     fail left_open(line, "the card at {place(choice.depth, zone)}", advice)
   }
 }
 
-fn OpenCards.is_open(self, card: Card) -> Bool { @shuffle_lines[Int(card)] is not none }
+fn OpenCards.is_open(self, card: Card) -> Bool { @statuses[Int(card)].opened_at is not none }
 
 fn place(depth: Size, zone: Zone) -> Text { "@{depth + 1} in {written(zone.name)}" }
 
