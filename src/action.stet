@@ -3,6 +3,7 @@
 import ./dealer { Dealer, Landing }
 import ./legal { are_depths }
 import ./open { OpenCards }
+import ./open_rules { Attempt, could_lie_under_a_copy, has_known_open_card, has_surrounded_card }
 import ./play { Card, Name, Step, Zone }
 import ./selection { Choice, Selection, exchange_picks_the_same, exchanged }
 import ./sight { card_of }
@@ -70,7 +71,7 @@ pub fn Action.carry_out(
       if card_of(dealer.table.piles.size, dealer.steps[..at + 1]) is some(card)
           and (old open).has(card)
           and @chosen.is_by_face(at - old dealer.steps.size) {
-        not (old open).surround_a_card(old dealer.table.piles[@zone])
+        not has_surrounded_card(old dealer.table.piles[@zone], old open)
       }
     }
   }
@@ -82,7 +83,8 @@ pub fn Action.carry_out(
     if @chosen.depths(written(zones[@zone].name), pile, faces) returns depths
         and @chosen.choices(depths, pile) returns choices {
       every at, choice in choices {
-        not (@chosen.is_by_face(at) and (old open).could_hide_a_copy(choice, choices, pile, faces))
+        not (@chosen.is_by_face(at)
+          and could_lie_under_a_copy(choice, choices, pile, faces, old open))
       }
     }
   }
@@ -97,7 +99,7 @@ pub fn Action.carry_out(
       if card_of(dealer.table.piles.size, dealer.steps[..at + 1]) is some(card)
           and (old open).has(card)
           and not @chosen.is_by_face(at - old dealer.steps.size) {
-        not (old open).have_a_known_face(old dealer.table.piles[@zone])
+        not has_known_open_card(old dealer.table.piles[@zone], old open)
       }
     }
   }
@@ -118,37 +120,12 @@ pub fn Action.carry_out(
     }
   }
 
+  source = zones[@zone]
   cards = dealer.table.piles[@zone]
-  depths = @chosen.depths(written(zones[@zone].name), cards, faces)
+  depths = @chosen.depths(written(source.name), cards, faces)
   choices = @chosen.choices(depths, cards)
-  @effect.check(zones[@zone], choices, cards, open, zones, faces)
+  Attempt { effect: @effect, choices, source, pile: cards, zones, faces }.check_every_rule(open)
   @effect.apply(@zone, depths, choices, line, edit dealer, edit open, zones)
-}
-
-// Fails if choosing these cards of the source's pile breaks a rule on open cards.
-fn Effect.check(
-  self,
-  source: Zone,
-  choices: [Choice],
-  pile: [Card],
-  open: OpenCards,
-  zones: [Zone],
-  faces: [Name],
-) {
-  match self {
-    :move(target, _) => {
-      if source.is_seen() or zones[target].is_seen() { open.check(choices, source) }
-      if source.is_seen() { return }
-      open.check_gap(choices, pile, source, faces)
-      open.check_copies(choices, pile, source, faces)
-      open.check_positions(choices, pile, source)
-    }
-    :reveal(_) => {
-      open.check(choices, source)
-      if not source.is_seen() { open.check_copies(choices, pile, source, faces) }
-    }
-    :shuffle => {}
-  }
 }
 
 // No face gets this far.
@@ -245,8 +222,8 @@ pub proof fn exchanging_names_changes_no_step(
         and other.chosen.choices(depths, pile) returns other_choices {
       prove other_choices == choices
       prove every choice in choices {
-        open.could_hide_a_copy(choice, choices, pile, faces)
-          == open.could_hide_a_copy(choice, choices, pile, other_faces)
+        could_lie_under_a_copy(choice, choices, pile, faces, open)
+          == could_lie_under_a_copy(choice, choices, pile, other_faces, open)
       }
     }
   }
