@@ -17,20 +17,6 @@ pub type Effect =
   | reveal(seats: List<Name>)
   | shuffle  // The chosen cards end up on top.
 
-// Whether the step takes a card from a zone that nobody sees to one that a seat sees, or reveals it
-// there.
-spec fn uncovers(step: Step, zones: [Zone]) -> Bool {
-  match step {
-    :move(from, to) => is_unseen(from.zone, zones) and not is_unseen(to.zone, zones)
-    :reveal(at, _) => is_unseen(at.zone, zones)
-    :add(_, _) | :shuffle(_, _) | :end_move(_) => false
-  }
-}
-
-spec fn is_unseen(zone: Size, zones: [Zone]) -> Bool {
-  zone < zones.size and zones[zone].seen_by.is_empty()
-}
-
 // `faces` is indexed by Card.
 pub fn Action.carry_out(
   self,
@@ -43,41 +29,20 @@ pub fn Action.carry_out(
   proved require dealer.move > 0
   claim dealer.continues(old dealer) and open.has_seed == old open.has_seed
 
-  // No step uncovers an open card, unless the line names that card's face.
+  // Every step that's about an open card follows the rules on taking one.
   claim if succeeds {
-    every at in (old dealer.steps.size)..dealer.steps.size {
-      if uncovers(dealer.steps[at], zones)
-          and card_of(dealer.table.piles.size, dealer.steps[..at + 1]) is some(card)
-          and (old open).has(card) {
-        @chosen.names(faces.get(Int(card)))
-      }
-    }
-  }
-
-  // In a zone that some seat sees, an open card is only taken by its face or by `all`.
-  claim if succeeds and not is_unseen(@zone, zones) and @chosen is not :every_card {
-    every at in (old dealer.steps.size)..dealer.steps.size {
+    first = old dealer.steps.size
+    every at in first..dealer.steps.size {
       if card_of(dealer.table.piles.size, dealer.steps[..at + 1]) is some(card)
           and (old open).has(card) {
-        @chosen.names(faces.get(Int(card)))
+        @names_if_seen(dealer.steps[at], faces.get(Int(card)), zones)
+          and @may_move_unseen(at - first, old dealer.table.piles[@zone], old open, zones)
       }
     }
   }
 
-  // In a zone that nobody sees, no move takes an open card by its face while a card that isn't open
-  // lies between two open ones.
-  claim if succeeds and is_unseen(@zone, zones) and @effect is :move(_, _) {
-    every at in (old dealer.steps.size)..dealer.steps.size {
-      if card_of(dealer.table.piles.size, dealer.steps[..at + 1]) is some(card)
-          and (old open).has(card)
-          and @chosen.is_by_face(at - old dealer.steps.size) {
-        not has_surrounded_card(old dealer.table.piles[@zone], old open)
-      }
-    }
-  }
-
-  // Nor does a face there find a card that isn't open, under one that is, in a move or a reveal
-  // that leaves out an open copy.
+  // In a zone that nobody sees, no face in a move or a reveal finds a card that could lie under an
+  // open copy.
   claim if succeeds and is_unseen(@zone, zones) and @effect is not :shuffle {
     pile = old dealer.table.piles[@zone]
     if @chosen.depths(written(zones[@zone].name), pile, faces) returns depths
@@ -85,21 +50,6 @@ pub fn Action.carry_out(
       every at, choice in choices {
         not (@chosen.is_by_face(at)
           and could_lie_under_a_copy(choice, choices, pile, faces, old open))
-      }
-    }
-  }
-
-  // Nor does a move take an open card from there by its position while a seat knows the face of
-  // one.
-  claim if succeeds
-      and is_unseen(@zone, zones)
-      and @effect is :move(_, _)
-      and @chosen is not :every_card {
-    every at in (old dealer.steps.size)..dealer.steps.size {
-      if card_of(dealer.table.piles.size, dealer.steps[..at + 1]) is some(card)
-          and (old open).has(card)
-          and not @chosen.is_by_face(at - old dealer.steps.size) {
-        not has_known_open_card(old dealer.table.piles[@zone], old open)
       }
     }
   }
@@ -126,6 +76,41 @@ pub fn Action.carry_out(
   choices = @chosen.choices(depths, cards)
   Attempt { effect: @effect, choices, source, pile: cards, zones, faces }.check_every_rule(open)
   @effect.apply(@zone, depths, choices, line, edit dealer, edit open, zones)
+}
+
+// Whether the line names the face of the step's card, if some seat sees that card. In a zone that
+// some seat sees, `all` will do too.
+spec fn Action.names_if_seen(self, step: Step, face: Name?, zones: [Zone]) -> Bool {
+  needs_face = uncovers(step, zones) or (not is_unseen(@zone, zones) and @chosen is not :every_card)
+  not needs_face or @chosen.names(face)
+}
+
+// Whether the card that the line chooses after `at` others may be an open one, going by the rules
+// on moves from a zone that nobody sees.
+spec fn Action.may_move_unseen(
+  self,
+  at: Int,
+  pile: [Card],
+  open: OpenCards,
+  zones: [Zone],
+) -> Bool {
+  if @effect is not :move(_, _) or not is_unseen(@zone, zones) { return true }
+  if @chosen.is_by_face(at) { return not has_surrounded_card(pile, open) }
+  @chosen is :every_card or not has_known_open_card(pile, open)
+}
+
+// Whether the step takes a card from a zone that nobody sees to one that a seat sees, or reveals it
+// there.
+spec fn uncovers(step: Step, zones: [Zone]) -> Bool {
+  match step {
+    :move(from, to) => is_unseen(from.zone, zones) and not is_unseen(to.zone, zones)
+    :reveal(at, _) => is_unseen(at.zone, zones)
+    :add(_, _) | :shuffle(_, _) | :end_move(_) => false
+  }
+}
+
+spec fn is_unseen(zone: Size, zones: [Zone]) -> Bool {
+  zone < zones.size and zones[zone].seen_by.is_empty()
 }
 
 // No face gets this far.
