@@ -22,13 +22,13 @@ table Area | viewers: List<Seat> {
 
 // Numbers are reduced to fit the table, so that nearly every action can be played.
 type Action =
-  | move(cards: Choice, from: Area, to: Area, landing: Landing)
+  | move(cards: Selection, from: Area, to: Area, landing: Landing)
   | draw(from: Area, count: u8, to: Area)
-  | show(cards: Choice, area: Area, to: Audience)
-  | shuffle(area: Area, seed: u8)              // The record gives the whole outcome.
-  | open_shuffle(area: Area, on_top: Choice?)  // The record leaves the rest to its seed.
+  | show(cards: Selection, area: Area, to: Audience)
+  | shuffle(area: Area, seed: u8)                 // The record gives the whole outcome.
+  | open_shuffle(area: Area, on_top: Selection?)  // The record leaves the rest to its seed.
 
-type Choice = every_card | top(u8) | bottom(u8) | listed(Picks)
+type Selection = every_card | top(u8) | bottom(u8) | listed(Picks)
 type Picks = List<Pick> where 1 <= it.size <= 4
 data Pick { depth: u8, is_by_face: Bool }
 
@@ -60,8 +60,12 @@ data Model {
 }
 
 const dealt: List<Area> = [:deck, :deck, :deck, :deck, :deck, :aside, :aside, :ann_hand, :bob_hand]
-const distinct_faces: List<Text> = ["FA", "FB", "FC", "FD", "FE", "FF", "FG", "FH", "FI"]
-const repeated_faces: List<Text> = ["FA", "FB", "FA", "FC", "FB", "FA", "FC", "FB", "FA"]
+
+// The faces of the cards in `dealt`.
+table Pack | faces: List<Text> {
+  singles  | ["FA", "FB", "FC", "FD", "FE", "FF", "FG", "FH", "FI"]
+  copies   | ["FA", "FB", "FA", "FC", "FB", "FA", "FC", "FB", "FA"]
+}
 
 fn ModelCard.show(edit self, seat: Seat) {
   @knows.add(seat)
@@ -101,12 +105,12 @@ fn Model.look_around(edit self) {
 
 // The cards that a line chooses, the record's words for them, and the ids of those that it names by
 // their faces.
-data Chosen { cards: List<ModelCard>, words: Text, by_face: List<Int> = [] }
+data Chosen { cards: List<ModelCard>, words: Text, by_face: List<Int> = [], says_all: Bool = false }
 
 // Returns none if there's no card to list.
-fn choose(pile: [ModelCard], choice: Choice) -> Chosen? {
-  match choice {
-    :every_card => Chosen { cards: pile, words: "all" }
+fn choose(pile: [ModelCard], selection: Selection) -> Chosen? {
+  match selection {
+    :every_card => Chosen { cards: pile, words: "all", says_all: true }
     :top(n) => run_of("top", pile.first_items(n % (pile.size + 1)))
     :bottom(n) => run_of("bottom", pile.last_items(n % (pile.size + 1)))
     :listed(_) if pile.is_empty() => none
@@ -143,8 +147,8 @@ fn depth_of(card: ModelCard, pile: [ModelCard]) -> Size {
 // Returns false if the action needs a card from an empty zone.
 fn Model.play(edit self, action: Action) -> Bool {
   match action {
-    :move(choice, from, to, landing) => {
-      chosen = choose(@piles[Int(from)], choice) else return false
+    :move(selection, from, to, landing) => {
+      chosen = choose(@piles[Int(from)], selection) else return false
       positions = max(@piles[Int(to)].size + if from == to { 0 } else { 1 }, 1)
       depth = if landing is :position(n) { n % positions } else { 0 }
       ending = match landing {
@@ -172,8 +176,8 @@ fn Model.play(edit self, action: Action) -> Bool {
       @piles[Int(from)].remove_range(0, drawn)
       @piles[Int(to)] = packet + @piles[Int(to)]
     }
-    :show(choice, area, audience) => {
-      chosen = choose(@piles[Int(area)], choice) else return false
+    :show(selection, area, audience) => {
+      chosen = choose(@piles[Int(area)], selection) else return false
       names = if audience is :only(seats) { seats.map(seat => seat.name).join(", ") } else { "all" }
       @record.add("reveal {chosen.words} in {area.name} to {names}\n")
       @judge(chosen, area, none)
@@ -216,7 +220,7 @@ fn Model.judge(edit self, chosen: Chosen, from: Area, to: Area?) {
   @judge_showing(chosen, from, to)
   if from.viewers.is_empty() and to is not none { @judge_gap(chosen, from) }
   if from.viewers.is_empty() { @judge_copies(chosen, from) }
-  if to is not none and chosen.words != "all" { @judge_positions(chosen, from) }
+  if to is not none and not chosen.says_all { @judge_positions(chosen, from) }
 }
 
 // Only the first refusal counts.
@@ -237,7 +241,7 @@ fn Model.judge_showing(edit self, chosen: Chosen, from: Area, to: Area?) {
   needs_no_face = if from.viewers.is_empty() {
     to is some(target) and target.viewers.is_empty()
   } else {
-    chosen.words == "all"
+    chosen.says_all
   }
 
   for card in chosen.cards {
@@ -314,17 +318,21 @@ fn history(faces: [Text], game: Game) -> List<Model> {
 }
 
 fn final_model(faces: [Text], game: Game) -> Model {
-  var model = Model.new(faces, game.seed)
-  for action in game.actions { _ = model.play(action) }
-  model
+  history(faces, game).last() else panic("a history has at least its start")
 }
 
 fn Game.followed_by(self, more: [Action]) -> Game { Game { ..self, actions: @actions + more } }
 
-fn Model.stream(self, seat: Seat) -> Text { stream.split(record.parse(@record), seat.name).text() }
+fn sent_to(seat: Seat, record_text: Str) -> Text {
+  stream.split(record.parse(record_text), seat.name).text()
+}
+
+fn received_by(seat: Seat, record_text: Str) -> stream.Stream {
+  stream.parse(sent_to(seat, record_text))
+}
 
 fn Model.events(self, seat: Seat) -> List<Event> {
-  stream.parse(@stream(seat)).messages.map(message => message.event)
+  received_by(seat, @record).messages.map(message => message.event)
 }
 
 // The face that the seat knows at each place, or "?".
@@ -336,8 +344,8 @@ fn Model.unseen_cards(self, seat: Seat) -> List<ModelCard> {
   @piles.flatten().filter(card => not card.seen_by.has(seat))
 }
 
-test "after each move, the true table has the model's cards" (game: Game, has_copies: Bool) {
-  models = history(if has_copies { repeated_faces } else { distinct_faces }, game)
+test "after each move, the true table has the model's cards" (game: Game, pack: Pack) {
+  models = history(pack.faces, game)
   play = record.parse(models[models.size - 1].record).play
   for move, model in models {
     table = play.table_after(move) else panic("the record has every move")
@@ -349,10 +357,10 @@ test "after each move, the true table has the model's cards" (game: Game, has_co
 test "after each move, a view has every card, and just the faces that its seat could follow" (
   game: Game,
   seat: Seat,
-  has_copies: Bool,
+  pack: Pack,
 ) {
-  models = history(if has_copies { repeated_faces } else { distinct_faces }, game)
-  received = stream.parse(models[models.size - 1].stream(seat))
+  models = history(pack.faces, game)
+  received = received_by(seat, models[models.size - 1].record)
   expect received.last_move() == models.size - 1
   for move, model in models {
     view = received.view_after(move) else panic("the stream has every move")
@@ -362,34 +370,30 @@ test "after each move, a view has every card, and just the faces that its seat c
 }
 
 test "a stream's text has a face only if its seat saw that card" (game: Game, seat: Seat) {
-  model = final_model(distinct_faces, game)
-  text = model.stream(seat)
+  model = final_model(Pack.singles.faces, game)
+  text = sent_to(seat, model.record)
   for card in model.piles.flatten() { expect text.contains(card.face) == card.seen_by.has(seat) }
 }
 
 test "swapping two cards that a seat never sees leaves its stream the same" (
   game: Game,
   seat: Seat,
-  has_copies: Bool,
+  pack: Pack,
 ) {
-  faces = if has_copies { repeated_faces } else { distinct_faces }
-  model = final_model(faces, game)
-  text = model.stream(seat)
+  model = final_model(pack.faces, game)
+  text = sent_to(seat, model.record)
   unseen = model.unseen_cards(seat)
   for at, first in unseen {
     for second in unseen[..at] {
-      var swapped = copy faces
+      var swapped = copy pack.faces
       swapped.swap(first.id, second.id)
-      expect final_model(swapped, game).stream(seat) == text
+      expect sent_to(seat, final_model(swapped, game).record) == text
     }
   }
 }
 
-test "exchanging two names on every line of a record changes no step" (
-  game: Game,
-  has_copies: Bool,
-) {
-  text = final_model(if has_copies { repeated_faces } else { distinct_faces }, game).record
+test "exchanging two names on every line of a record changes no step" (game: Game, pack: Pack) {
+  text = final_model(pack.faces, game).record
   exchanged = text.replace("FA", "?").replace("FB", "FA").replace("?", "FB")
   expect record.parse(exchanged).play == record.parse(text).play
 }
@@ -404,10 +408,9 @@ test "the outcome of a hidden shuffle isn't in a stream until a card is shown" (
     action => action is not :move(_, _, :discard, _) | :draw(_, _, :discard)
       and not (action is :show(_, _, audience) and audience.has(:bob))
   )
-  expect final_model(distinct_faces, before.followed_by([:shuffle(:deck, seeds.0)] + hidden))
-      .stream(:bob)
-    == final_model(distinct_faces, before.followed_by([:shuffle(:deck, seeds.1)] + hidden))
-      .stream(:bob)
+  one = final_model(Pack.singles.faces, before.followed_by([:shuffle(:deck, seeds.0)] + hidden))
+  other = final_model(Pack.singles.faces, before.followed_by([:shuffle(:deck, seeds.1)] + hidden))
+  expect sent_to(:bob, one.record) == sent_to(:bob, other.record)
 }
 
 test "for any seat and hidden zone, a shuffle's outcome shows only in the faces that are seen" (
@@ -415,14 +418,13 @@ test "for any seat and hidden zone, a shuffle's outcome shows only in the faces 
   after: List<Action>,
   seeds: (u8, u8),
   seat: Seat,
-  has_copies: Bool,
+  pack: Pack,
 ) {
-  faces = if has_copies { repeated_faces } else { distinct_faces }
   for area in Area.all.filter(area => not area.viewers.has(seat)) {
     // The draw gives the shuffle some cards to mix.
     start = before.followed_by([:draw(:deck, 3, area)])
-    one = history(faces, start.followed_by([:shuffle(area, seeds.0)] + after))
-    other = history(faces, start.followed_by([:shuffle(area, seeds.1)] + after))
+    one = history(pack.faces, start.followed_by([:shuffle(area, seeds.0)] + after))
+    other = history(pack.faces, start.followed_by([:shuffle(area, seeds.1)] + after))
     expect one.size == other.size
     expect one[one.size - 1].events(seat) == other[one.size - 1].events(seat)
 
@@ -433,7 +435,7 @@ test "for any seat and hidden zone, a shuffle's outcome shows only in the faces 
       move += 1
     }
 
-    expect one[move].stream(seat) == other[move].stream(seat)
+    expect sent_to(seat, one[move].record) == sent_to(seat, other[move].record)
   }
 }
 
@@ -441,8 +443,8 @@ test "a card keeps its handle until a hidden shuffle, and no handle is used agai
   game: Game,
   seat: Seat,
 ) {
-  models = history(distinct_faces, game)
-  received = stream.parse(models[models.size - 1].stream(seat))
+  models = history(Pack.singles.faces, game)
+  received = received_by(seat, models[models.size - 1].record)
 
   // A trail is a card and the number of times that the seat has lost track of it.
   var handles = Map<(Int, Int), Int>(), trails = Map<Int, (Int, Int)>()
@@ -460,8 +462,9 @@ test "a card keeps its handle until a hidden shuffle, and no handle is used agai
 }
 
 test "later moves only add to a stream" (before: Game, after: List<Action>, seat: Seat) {
-  so_far = final_model(distinct_faces, before).stream(seat)
-  expect final_model(distinct_faces, before.followed_by(after)).stream(seat).starts_with(so_far)
+  so_far = final_model(Pack.singles.faces, before)
+  whole = final_model(Pack.singles.faces, before.followed_by(after))
+  expect sent_to(seat, whole.record).starts_with(sent_to(seat, so_far.record))
 }
 
 // The record of a model with seed 0, with another line in place of its `seed` line.
@@ -489,10 +492,9 @@ fn refusals_of(faces: [Text], actions: [Action]) -> List<BadInput> {
 test "with no seed, a line is refused just when it breaks the rule on open cards" (
   shuffled: List<Area>,
   actions: List<Action>,
-  has_copies: Bool,
+  pack: Pack,
 ) {
-  faces = if has_copies { repeated_faces } else { distinct_faces }
-  _ = refusals_of(faces, shuffled.map(area => Action.open_shuffle(area, none)) + actions)
+  _ = refusals_of(pack.faces, shuffled.map(area => Action.open_shuffle(area, none)) + actions)
 }
 
 // Generated actions seldom name a card, so most of these do.
@@ -505,13 +507,13 @@ fn random_action(edit rng: random.Rng) -> Action {
     is_by_face: rng.below(4) > 0,
   })
 
-  choice: Choice = if rng.below(6) == 0 { :every_card } else { :listed(picks) }
+  selection: Selection = if rng.below(6) == 0 { :every_card } else { :listed(picks) }
   match rng.below(10) {
     0 => :open_shuffle(from, none)
-    1 => :open_shuffle(from, choice)
-    2 => :show(choice, from, :only([Seat.all[rng.below(3)]]))
+    1 => :open_shuffle(from, selection)
+    2 => :show(selection, from, :only([Seat.all[rng.below(3)]]))
     3 => :draw(from, 1, to)
-    else => :move(choice, from, to, :position(u8(rng.below(256))))
+    else => :move(selection, from, to, :position(u8(rng.below(256))))
   }
 }
 
@@ -519,9 +521,8 @@ test "long games with no seed meet each rule on open cards, and are refused as t
   var rng = random.new(0), refusals = List<BadInput>()
   for game in 0..600 {
     actions = List.filled_by(40, _ => random_action(edit rng))
-    refusals.append(
-      refusals_of(if game % 4 > 0 { repeated_faces } else { distinct_faces }, actions)
-    )
+    pack: Pack = if game % 4 > 0 { :copies } else { :singles }
+    refusals.append(refusals_of(pack.faces, actions))
   }
 
   for words in ["by its face", "above or below", "above the one", "a seat knows"] {
@@ -542,7 +543,7 @@ fn faces_sent(session: record.Session, seat: Seat) -> List<(Int, Text)> {
 
 // This doesn't use the model's rule: it keeps whichever lines the real code accepts.
 test "with no seed, no seat is sent a face that another deal would change" (actions: List<Action>) {
-  var model = Model.new(distinct_faces, 0)
+  var model = Model.new(Pack.singles.faces, 0)
   for action in [Action.open_shuffle(:deck, none)] + actions {
     // Taking a card out by its face closes a gap, whose place is still up to seed 0.
     if action is :move(:listed(picks), _, _, _) and picks.any(pick => pick.is_by_face) { continue }
@@ -566,7 +567,8 @@ test "adding or removing a face on any line of a stream is refused at that line"
   game: Game,
   seat: Seat,
 ) {
-  lines = final_model(distinct_faces, game).stream(seat).lines().map(line => Text(line))
+  lines =
+    sent_to(seat, final_model(Pack.singles.faces, game).record).lines().map(line => Text(line))
   for at in 1..lines.size {
     (event, face) = lines[at].cut_text(`,"face"`)
     flipped = if face is none { event[..event.size - 1] + `,"face":"FA"}` } else { event + "}" }
@@ -615,23 +617,18 @@ fn Model.has_seen(self, seat: Seat, face: Str) -> Bool {
   @piles.flatten().any(card => card.face == face and card.seen_by.has(seat))
 }
 
-fn received_by(seat: Seat, record_text: Str) -> stream.Stream {
-  stream.parse(stream.split(record.parse(record_text), seat.name).text())
-}
-
 test "up to any move, a stream's text has only the faces that its seat has seen, even in notes" (
   game: Game,
   notes: List<Note>,
   seat: Seat,
-  has_copies: Bool,
+  pack: Pack,
 ) {
-  faces = if has_copies { repeated_faces } else { distinct_faces }
-  models = history(faces, game)
+  models = history(pack.faces, game)
   text = received_by(seat, models[models.size - 1].with_notes(notes).0).text()
   for move, model in models {
     (before, rest) = text.cut_text(`"end","move":` + "{move}}")
     so_far = before + (rest else panic("the stream has every move")).cut('\n').0
-    for face in faces { expect so_far.contains(face) == model.has_seen(seat, face) }
+    for face in pack.faces { expect so_far.contains(face) == model.has_seen(seat, face) }
   }
 }
 
@@ -639,15 +636,14 @@ test "swapping two cards whose faces a seat never sees, in notes too, leaves its
   game: Game,
   notes: List<Note>,
   seat: Seat,
-  has_copies: Bool,
+  pack: Pack,
 ) {
-  faces = if has_copies { repeated_faces } else { distinct_faces }
-  model = final_model(faces, game)
+  model = final_model(pack.faces, game)
   text = received_by(seat, model.with_notes(notes).0).text()
   unseen = model.unseen_cards(seat).filter(card => not model.has_seen(seat, card.face))
   for at, first in unseen {
     for second in unseen[..at] {
-      var swapped = copy faces
+      var swapped = copy pack.faces
       swapped.swap(first.id, second.id)
       expect received_by(seat, final_model(swapped, game).with_notes(notes).0).text() == text
     }
@@ -658,10 +654,9 @@ test "a log has each note or its stand-in after its move's other lines, and is o
   game: Game,
   notes: List<Note>,
   seat: Seat,
-  has_copies: Bool,
+  pack: Pack,
 ) {
-  faces = if has_copies { repeated_faces } else { distinct_faces }
-  models = history(faces, game)
+  models = history(pack.faces, game)
   model = models[models.size - 1]
   (noted, placed) = model.with_notes(notes)
   plain = received_by(seat, model.record)
@@ -674,7 +669,8 @@ test "a log has each note or its stand-in after its move's other lines, and is o
 
     for (owner, text) in placed {
       if owner != move { continue }
-      is_secret = faces.any(face => text.contains(face) and not models[move].has_seen(seat, face))
+      is_secret =
+        pack.faces.any(face => text.contains(face) and not models[move].has_seen(seat, face))
       expected.add("{move}: note: {if is_secret { "(withheld)" } else { text }}\n")
     }
   }
@@ -686,7 +682,7 @@ test "a log has each note or its stand-in after its move's other lines, and is o
 fn printouts(record_text: Str, seat: Seat) -> List<Text> {
   session = record.parse(record_text)
   received = received_by(seat, record_text)
-  list = "{distinct_faces.join(" ")} in {Area.all.map(area => area.name).join(" ")}"
+  list = "{Pack.singles.faces.join(" ")} in {Area.all.map(area => area.name).join(" ")}"
   listed = inventory.parse(list, received.header.zones, received.start_counts())
   var texts = List<Text>()
   for move in 0..=received.last_move() {
@@ -706,6 +702,6 @@ test "notes change nothing that table, decode or deduce prints" (
   notes: List<Note>,
   seat: Seat,
 ) {
-  model = final_model(distinct_faces, game)
+  model = final_model(Pack.singles.faces, game)
   expect printouts(model.with_notes(notes).0, seat) == printouts(model.record, seat)
 }
