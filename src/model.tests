@@ -398,19 +398,12 @@ test "exchanging two names on every line of a record changes no step" (game: Gam
   expect record.parse(exchanged).play == record.parse(text).play
 }
 
-test "the outcome of a hidden shuffle isn't in a stream until a card is shown" (
-  before: Game,
-  after: List<Action>,
-  seeds: (u8, u8),
-) {
-  // Bob never sees a card after this shuffle, since the moves that would show him one are left out.
-  hidden = after.filter(
-    action => action is not :move(_, _, :discard, _) | :draw(_, _, :discard)
-      and not (action is :show(_, _, audience) and audience.has(:bob))
-  )
-  one = final_model(Pack.singles.faces, before.followed_by([:shuffle(:deck, seeds.0)] + hidden))
-  other = final_model(Pack.singles.faces, before.followed_by([:shuffle(:deck, seeds.1)] + hidden))
-  expect sent_to(:bob, one.record) == sent_to(:bob, other.record)
+fn could_show(action: Action, seat: Seat) -> Bool {
+  match action {
+    :move(_, _, to, _) | :draw(_, _, to) => to.viewers.has(seat)
+    :show(_, _, audience) => audience.has(seat)
+    :shuffle(_, _) | :open_shuffle(_, _) => false
+  }
 }
 
 test "for any seat and hidden zone, a shuffle's outcome shows only in the faces that are seen" (
@@ -436,6 +429,12 @@ test "for any seat and hidden zone, a shuffle's outcome shows only in the faces 
     }
 
     expect sent_to(seat, one[move].record) == sent_to(seat, other[move].record)
+
+    // That can come early, so also play to the end without the moves that could show it a card.
+    hidden = after.filter(action => not could_show(action, seat))
+    one_end = final_model(pack.faces, start.followed_by([:shuffle(area, seeds.0)] + hidden))
+    other_end = final_model(pack.faces, start.followed_by([:shuffle(area, seeds.1)] + hidden))
+    expect sent_to(seat, one_end.record) == sent_to(seat, other_end.record)
   }
 }
 
