@@ -1,23 +1,24 @@
 // Plays generated sessions on a plain model of the spec, which writes its own record as it goes.
 // The real code gets only that record's text, and is judged by the text of its streams.
 import random
-import ./deduction
-import ./display
-import ./events { Event }
-import ./inventory
-import ./lines { BadInput }
-import ./record
-import ./story
-import ./stream
+import /src/deduction
+import /src/display
+import /src/events { Event }
+import /src/inventory
+import /src/lines { BadInput }
+import /src/record
+import /src/story
+import /src/stream
+import ./judge { Line }
 
-type Seat = ann | bob | cy
+pub type Seat = ann | bob | cy
 
-table Area | viewers: List<Seat> {
-  deck     | []
-  aside    | []
-  ann_hand | [:ann]
-  bob_hand | [:ann, :cy]  // Bob holds his cards facing the others.
-  discard  | [:ann, :bob, :cy]
+pub table Area | viewers: List<Seat> {
+  deck         | []
+  aside        | []
+  ann_hand     | [:ann]
+  bob_hand     | [:ann, :cy]  // Bob holds his cards facing the others.
+  discard      | [:ann, :bob, :cy]
 }
 
 // Numbers are reduced to fit the table, so that nearly every action can be played.
@@ -42,7 +43,7 @@ data Game { seed: u8, actions: List<Action> }
 // `knows` has the seats that could point at this card and name it, and `seen_by` those that ever
 // saw it. `lost_by` has a seat once for each shuffle in which that seat lost track of it.
 // `opened_at` is the line of the shuffle that would leave it open in a record with no seed.
-data ModelCard {
+pub data ModelCard {
   id: Int,
   face: Text,
   knows: Set<Seat> = Set(),
@@ -105,7 +106,12 @@ fn Model.look_around(edit self) {
 
 // The cards that a line chooses, the record's words for them, and the ids of those that it names by
 // their faces.
-data Chosen { cards: List<ModelCard>, words: Text, by_face: List<Int> = [], says_all: Bool = false }
+pub data Chosen {
+  cards: List<ModelCard>,
+  words: Text,
+  by_face: List<Int> = [],
+  says_all: Bool = false,
+}
 
 // Returns none if there's no card to list.
 fn choose(pile: [ModelCard], selection: Selection) -> Chosen? {
@@ -140,7 +146,7 @@ fn run_of(end: Str, cards: [ModelCard]) -> Chosen {
   Chosen { cards, words: if cards.size == 1 { "{end}" } else { "{end} {cards.size}" } }
 }
 
-fn depth_of(card: ModelCard, pile: [ModelCard]) -> Size {
+pub fn depth_of(card: ModelCard, pile: [ModelCard]) -> Size {
   pile.find_where(other => other.id == card.id) else panic("the card is in the pile")
 }
 
@@ -215,75 +221,11 @@ fn Model.play(edit self, action: Action) -> Bool {
 
 fn Model.last_line(self) -> Int { @record.count("\n") }
 
-// Notes whether the last line needs a seed. `to` is none if that line reveals the cards.
+// Notes whether the last line is the first to need a seed. `to` is none if it reveals the cards.
 fn Model.judge(edit self, chosen: Chosen, from: Area, to: Area?) {
-  @judge_showing(chosen, from, to)
-  if from.viewers.is_empty() and to is not none { @judge_gap(chosen, from) }
-  if from.viewers.is_empty() { @judge_copies(chosen, from) }
-  if to is not none and not chosen.says_all { @judge_positions(chosen, from) }
-}
-
-// Only the first refusal counts.
-fn Model.refuse(edit self, shuffle: Int, card: Str, advice: Str) {
-  if @refusal is not none { return }
-  message =
-    "the shuffle on line {shuffle} left {card} open, {advice} or add a 'seed' line to the setup"
-  @refusal = BadInput { line: @last_line(), message }
-}
-
-fn Model.place(self, card: ModelCard, area: Area) -> Text {
-  "@{depth_of(card, @piles[Int(area)]) + 1} in {area.name}"
-}
-
-fn has_open(cards: [ModelCard]) -> Bool { cards.any(card => card.opened_at is not none) }
-
-fn Model.judge_showing(edit self, chosen: Chosen, from: Area, to: Area?) {
-  needs_no_face = if from.viewers.is_empty() {
-    to is some(target) and target.viewers.is_empty()
-  } else {
-    chosen.says_all
-  }
-
-  for card in chosen.cards {
-    shuffle = card.opened_at else continue
-    if needs_no_face or chosen.by_face.has(card.id) { continue }
-    @refuse(shuffle, "the card at {@place(card, from)}", "so name the card by its face")
-  }
-}
-
-fn Model.judge_gap(edit self, chosen: Chosen, from: Area) {
-  pile = copy @piles[Int(from)]
-  for card in chosen.cards.filter(card => chosen.by_face.has(card.id)) {
-    shuffle = card.opened_at else continue
-    for depth, other in pile {
-      if other.opened_at is none and has_open(pile[..depth]) and has_open(pile[depth + 1..]) {
-        doubt = "so it could lie above or below the card at {@place(other, from)}"
-        @refuse(shuffle, card.face, "{doubt}: name it in that shuffle")
-      }
-    }
-  }
-}
-
-fn Model.judge_copies(edit self, chosen: Chosen, from: Area) {
-  left = @piles.flatten().filter(card => not chosen.cards.any(other => other.id == card.id))
-  for card in chosen.cards.filter(card => chosen.by_face.has(card.id) and card.opened_at is none) {
-    depth = depth_of(card, @piles[Int(from)])
-    if not has_open(@piles[Int(from)][..depth]) { continue }
-    for other in left.filter(other => other.face == card.face).sorted_by(other => other.id) {
-      shuffle = other.opened_at else continue
-      doubt = "so it could lie above the one at {@place(card, from)}"
-      advice = "name it in that shuffle, choose @{depth + 1}"
-      @refuse(shuffle, "another {card.face}", "{doubt}: {advice}")
-    }
-  }
-}
-
-fn Model.judge_positions(edit self, chosen: Chosen, from: Area) {
-  if not has_open(@piles[Int(from)].filter(card => card.knows.size > 0)) { return }
-  for card in chosen.cards.filter(card => not chosen.by_face.has(card.id)) {
-    shuffle = card.opened_at else continue
-    advice = "and a seat knows an open card there, so name the card, here or in that shuffle,"
-    @refuse(shuffle, "the card at {@place(card, from)}", advice)
+  line = Line { piles: @piles, chosen, from, to }
+  if @refusal is none and line.refusal() is some(message) {
+    @refusal = BadInput { line: @last_line(), message }
   }
 }
 
