@@ -1,13 +1,9 @@
 // Plays generated sessions on a plain model of the spec, which writes its own record as it goes.
 // The real code gets only that record's text, and is judged by the text of its streams.
 import random
-import /src/deduction
-import /src/display
 import /src/events { Event }
-import /src/inventory
 import /src/lines { BadInput }
 import /src/record
-import /src/story
 import /src/stream
 import ./judge { Line }
 
@@ -22,23 +18,23 @@ pub table Area | viewers: List<Seat> {
 }
 
 // Numbers are reduced to fit the table, so that nearly every action can be played.
-type Action =
+pub type Action =
   | move(cards: Selection, from: Area, to: Area, landing: Landing)
   | draw(from: Area, count: u8, to: Area)
   | show(cards: Selection, area: Area, to: Audience)
   | shuffle(area: Area, seed: u8)                 // The record gives the whole outcome.
   | open_shuffle(area: Area, on_top: Selection?)  // The record leaves the rest to its seed.
 
-type Selection = every_card | top(u8) | bottom(u8) | listed(Picks)
-type Picks = List<Pick> where 1 <= it.size <= 4
-data Pick { depth: u8, is_by_face: Bool }
+pub type Selection = every_card | top(u8) | bottom(u8) | listed(Picks)
+pub type Picks = List<Pick> where 1 <= it.size <= 4
+pub data Pick { depth: u8, is_by_face: Bool }
 
-type Landing = unsaid | top | bottom | position(u8)
+pub type Landing = unsaid | top | bottom | position(u8)
 
-type Audience = everyone | only(Seats)
-type Seats = List<Seat> where 1 <= it.size <= 3
+pub type Audience = everyone | only(Seats)
+pub type Seats = List<Seat> where 1 <= it.size <= 3
 
-data Game { seed: u8, actions: List<Action> }
+pub data Game { seed: u8, actions: List<Action> }
 
 // `knows` has the seats that could point at this card and name it, and `seen_by` those that ever
 // saw it. `lost_by` has a seat once for each shuffle in which that seat lost track of it.
@@ -53,7 +49,7 @@ pub data ModelCard {
 }
 
 // `refusal` is the first line that a record with no seed can't have.
-data Model {
+pub data Model {
   piles: List<List<ModelCard>>,
   rng: random.Rng,
   record: Text,
@@ -63,9 +59,9 @@ data Model {
 const dealt: List<Area> = [:deck, :deck, :deck, :deck, :deck, :aside, :aside, :ann_hand, :bob_hand]
 
 // The faces of the cards in `dealt`.
-table Pack | faces: List<Text> {
-  singles  | ["FA", "FB", "FC", "FD", "FE", "FF", "FG", "FH", "FI"]
-  copies   | ["FA", "FB", "FA", "FC", "FB", "FA", "FC", "FB", "FA"]
+pub table Pack | faces: List<Text> {
+  singles      | ["FA", "FB", "FC", "FD", "FE", "FF", "FG", "FH", "FI"]
+  copies       | ["FA", "FB", "FA", "FC", "FB", "FA", "FC", "FB", "FA"]
 }
 
 fn ModelCard.show(edit self, seat: Seat) {
@@ -250,7 +246,7 @@ fn Model.end_shuffle(edit self, area: Area, take pile: List<ModelCard>) {
 }
 
 // Returns the model at the start, and after each move.
-fn history(faces: [Text], game: Game) -> List<Model> {
+pub fn history(faces: [Text], game: Game) -> List<Model> {
   var model = Model.new(faces, game.seed), models: List<Model> = [model]
   for action in game.actions {
     if model.play(action) { models.push(model) }
@@ -259,7 +255,7 @@ fn history(faces: [Text], game: Game) -> List<Model> {
   models
 }
 
-fn final_model(faces: [Text], game: Game) -> Model {
+pub fn final_model(faces: [Text], game: Game) -> Model {
   history(faces, game).last() else panic("a history has at least its start")
 }
 
@@ -269,7 +265,7 @@ fn sent_to(seat: Seat, record_text: Str) -> Text {
   stream.split(record.parse(record_text), seat.name).text()
 }
 
-fn received_by(seat: Seat, record_text: Str) -> stream.Stream {
+pub fn received_by(seat: Seat, record_text: Str) -> stream.Stream {
   stream.parse(sent_to(seat, record_text))
 }
 
@@ -282,7 +278,11 @@ fn Model.known_faces(self, seat: Seat) -> List<List<Text>> {
   @piles.map(pile => pile.map(card => if card.knows.has(seat) { "{card.face}" } else { "?" }))
 }
 
-fn Model.unseen_cards(self, seat: Seat) -> List<ModelCard> {
+pub fn Model.has_seen(self, seat: Seat, face: Str) -> Bool {
+  @piles.flatten().any(card => card.face == face and card.seen_by.has(seat))
+}
+
+pub fn Model.unseen_cards(self, seat: Seat) -> List<ModelCard> {
   @piles.flatten().filter(card => not card.seen_by.has(seat))
 }
 
@@ -517,132 +517,4 @@ test "adding or removing a face on any line of a stream is refused at that line"
     edited[at] = flipped
     expect stream.parse(edited.join("\n")) fails BadInput(e) and e.line == at + 1
   }
-}
-
-// `after` is reduced to one of the record's lines, and `cards` to two of its cards. Their faces
-// replace the text's $1 and $2.
-data Note { after: u8, text: NoteText, cards: (u8, u8) }
-
-table NoteText | written: Str {
-  word         | "note"
-  face         | "$1"
-  keyword      | `"all"`
-  sentence     | `"Round 2, go #1"`
-  gossip       | `"Bob has $1, or is it ($2)?"`
-}
-
-fn Note.written(self, faces: [Text]) -> Text {
-  @text.written
-    .replace("$1", faces[@cards.0 % faces.size])
-    .replace("$2", faces[@cards.1 % faces.size])
-}
-
-// Returns the record with these notes put in, and each note's move and text, in the record's order.
-fn Model.with_notes(self, notes: [Note]) -> (Text, List<(Int, Text)>) {
-  lines = @record.lines()
-  faces = @piles.flatten().sorted_by(card => card.id).map(card => card.face)
-  var text = "", move = 0, placed = List<(Int, Text)>()
-  for at, line in lines {
-    text.add("{line}\n")
-    if line.cut(' ').0 is "draw" | "move" | "reveal" | "shuffle" { move += 1 }
-    for note in notes.filter(note => note.after % lines.size == at) {
-      text.add("note {note.written(faces)}\n")
-      placed.push((move, note.written(faces).replace("\"", "")))
-    }
-  }
-
-  (text, placed)
-}
-
-fn Model.has_seen(self, seat: Seat, face: Str) -> Bool {
-  @piles.flatten().any(card => card.face == face and card.seen_by.has(seat))
-}
-
-test "up to any move, a stream's text has only the faces that its seat has seen, even in notes" (
-  game: Game,
-  notes: List<Note>,
-  seat: Seat,
-  pack: Pack,
-) {
-  models = history(pack.faces, game)
-  text = received_by(seat, models[models.size - 1].with_notes(notes).0).text()
-  for move, model in models {
-    (before, rest) = text.cut_text(`"end","move":` + "{move}}")
-    so_far = before + (rest else panic("the stream has every move")).cut('\n').0
-    for face in pack.faces { expect so_far.contains(face) == model.has_seen(seat, face) }
-  }
-}
-
-test "swapping two cards whose faces a seat never sees, in notes too, leaves its stream the same" (
-  game: Game,
-  notes: List<Note>,
-  seat: Seat,
-  pack: Pack,
-) {
-  model = final_model(pack.faces, game)
-  text = received_by(seat, model.with_notes(notes).0).text()
-  unseen = model.unseen_cards(seat).filter(card => not model.has_seen(seat, card.face))
-  for at, first in unseen {
-    for second in unseen[..at] {
-      var swapped = copy pack.faces
-      swapped.swap(first.id, second.id)
-      expect received_by(seat, final_model(swapped, game).with_notes(notes).0).text() == text
-    }
-  }
-}
-
-test "a log has each note or its stand-in after its move's other lines, and is otherwise the same" (
-  game: Game,
-  notes: List<Note>,
-  seat: Seat,
-  pack: Pack,
-) {
-  models = history(pack.faces, game)
-  model = models[models.size - 1]
-  (noted, placed) = model.with_notes(notes)
-  plain = received_by(seat, model.record)
-  plain_log = story.tell(plain)
-  var expected = "What {seat.name} saw\n"
-  for move in 0..=plain.last_move() {
-    for line in plain_log.lines() {
-      if line.starts_with("{move}: ") { expected.add("{line}\n") }
-    }
-
-    for (owner, text) in placed {
-      if owner != move { continue }
-      is_secret =
-        pack.faces.any(face => text.contains(face) and not models[move].has_seen(seat, face))
-      expected.add("{move}: note: {if is_secret { "(withheld)" } else { text }}\n")
-    }
-  }
-
-  expect story.tell(received_by(seat, noted)) == expected
-}
-
-// What table, decode and deduce print after each move of a model's record with distinct faces.
-fn printouts(record_text: Str, seat: Seat) -> List<Text> {
-  session = record.parse(record_text)
-  received = received_by(seat, record_text)
-  list = "{Pack.singles.faces.join(" ")} in {Area.all.map(area => area.name).join(" ")}"
-  listed = inventory.parse(list, received.header.zones, received.start_counts())
-  var texts = List<Text>()
-  for move in 0..=received.last_move() {
-    table = session.play.table_after(move) else panic("the record has every move")
-    view = received.view_after(move) else panic("the stream has every move")
-    ranges = deduction.deduce(received, listed, move) else panic("the stream has every move")
-    texts.push(display.true_table(session, table, move))
-    texts.push(display.seat_view(received.header, view, move))
-    texts.push(display.deductions(received.header, listed.faces, ranges, move))
-  }
-
-  texts
-}
-
-test "notes change nothing that table, decode or deduce prints" (
-  game: Game,
-  notes: List<Note>,
-  seat: Seat,
-) {
-  model = final_model(Pack.singles.faces, game)
-  expect printouts(model.with_notes(notes).0, seat) == printouts(model.record, seat)
 }
