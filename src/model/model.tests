@@ -1,7 +1,7 @@
 // Plays generated sessions on a plain model of the spec, which writes its own record as it goes.
 // The real code gets only that record's text, and is judged by the text of its streams.
+// judge.tests and note_writer.tests add to the model, and this folder's other files have the tests.
 import random
-import /src/events { Event }
 import /src/lines { BadInput }
 import /src/record
 import /src/stream
@@ -69,7 +69,7 @@ fn ModelCard.show(edit self, seat: Seat) {
   @seen_by.add(seat)
 }
 
-fn Model.new(faces: [Text], seed: u8) -> Model {
+pub fn Model.new(faces: [Text], seed: u8) -> Model {
   var model = Model {
     piles: Area.all.map(_ => List<ModelCard>()),
     rng: random.new(seed),
@@ -147,7 +147,7 @@ pub fn depth_of(card: ModelCard, pile: [ModelCard]) -> Size {
 }
 
 // Returns false if the action needs a card from an empty zone.
-fn Model.play(edit self, action: Action) -> Bool {
+pub fn Model.play(edit self, action: Action) -> Bool {
   match action {
     :move(selection, from, to, landing) => {
       chosen = choose(@piles[Int(from)], selection) else return false
@@ -231,7 +231,7 @@ fn Model.close(edit self, area: Area, ids: [Int]) {
   }
 }
 
-fn Audience.has(self, seat: Seat) -> Bool {
+pub fn Audience.has(self, seat: Seat) -> Bool {
   if self is :only(seats) { seats.has(seat) } else { true }
 }
 
@@ -259,9 +259,7 @@ pub fn final_model(faces: [Text], game: Game) -> Model {
   history(faces, game).last() else panic("a history has at least its start")
 }
 
-fn Game.followed_by(self, more: [Action]) -> Game { Game { ..self, actions: @actions + more } }
-
-fn sent_to(seat: Seat, record_text: Str) -> Text {
+pub fn sent_to(seat: Seat, record_text: Str) -> Text {
   stream.split(record.parse(record_text), seat.name).text()
 }
 
@@ -269,12 +267,8 @@ pub fn received_by(seat: Seat, record_text: Str) -> stream.Stream {
   stream.parse(sent_to(seat, record_text))
 }
 
-fn Model.events(self, seat: Seat) -> List<Event> {
-  received_by(seat, @record).messages.map(message => message.event)
-}
-
 // The face that the seat knows at each place, or "?".
-fn Model.known_faces(self, seat: Seat) -> List<List<Text>> {
+pub fn Model.known_faces(self, seat: Seat) -> List<List<Text>> {
   @piles.map(pile => pile.map(card => if card.knows.has(seat) { "{card.face}" } else { "?" }))
 }
 
@@ -284,237 +278,4 @@ pub fn Model.has_seen(self, seat: Seat, face: Str) -> Bool {
 
 pub fn Model.unseen_cards(self, seat: Seat) -> List<ModelCard> {
   @piles.flatten().filter(card => not card.seen_by.has(seat))
-}
-
-test "after each move, the true table has the model's cards" (game: Game, pack: Pack) {
-  models = history(pack.faces, game)
-  play = record.parse(models[models.size - 1].record).play
-  for move, model in models {
-    table = play.table_after(move) else panic("the record has every move")
-    expect table.piles.map(pile => pile.map(card => Int(card)))
-      == model.piles.map(pile => pile.map(card => card.id))
-  }
-}
-
-test "after each move, a view has every card, and just the faces that its seat could follow" (
-  game: Game,
-  seat: Seat,
-  pack: Pack,
-) {
-  models = history(pack.faces, game)
-  received = received_by(seat, models[models.size - 1].record)
-  expect received.last_move() == models.size - 1
-  for move, model in models {
-    view = received.view_after(move) else panic("the stream has every move")
-    expect view.piles.map(pile => pile.map(card => "{card.face else "?"}"))
-      == model.known_faces(seat)
-  }
-}
-
-test "a stream's text has a face only if its seat saw that card" (game: Game, seat: Seat) {
-  model = final_model(Pack.singles.faces, game)
-  text = sent_to(seat, model.record)
-  for card in model.piles.flatten() { expect text.contains(card.face) == card.seen_by.has(seat) }
-}
-
-test "swapping two cards that a seat never sees leaves its stream the same" (
-  game: Game,
-  seat: Seat,
-  pack: Pack,
-) {
-  model = final_model(pack.faces, game)
-  text = sent_to(seat, model.record)
-  unseen = model.unseen_cards(seat)
-  for at, first in unseen {
-    for second in unseen[..at] {
-      var swapped = copy pack.faces
-      swapped.swap(first.id, second.id)
-      expect sent_to(seat, final_model(swapped, game).record) == text
-    }
-  }
-}
-
-test "exchanging two names on every line of a record changes no step" (game: Game, pack: Pack) {
-  text = final_model(pack.faces, game).record
-  exchanged = text.replace("FA", "?").replace("FB", "FA").replace("?", "FB")
-  expect record.parse(exchanged).play == record.parse(text).play
-}
-
-fn could_show(action: Action, seat: Seat) -> Bool {
-  match action {
-    :move(_, _, to, _) | :draw(_, _, to) => to.viewers.has(seat)
-    :show(_, _, audience) => audience.has(seat)
-    :shuffle(_, _) | :open_shuffle(_, _) => false
-  }
-}
-
-test "for any seat and hidden zone, a shuffle's outcome shows only in the faces that are seen" (
-  before: Game,
-  after: List<Action>,
-  seeds: (u8, u8),
-  seat: Seat,
-  pack: Pack,
-) {
-  for area in Area.all.filter(area => not area.viewers.has(seat)) {
-    // The draw gives the shuffle some cards to mix.
-    start = before.followed_by([:draw(:deck, 3, area)])
-    one = history(pack.faces, start.followed_by([:shuffle(area, seeds.0)] + after))
-    other = history(pack.faces, start.followed_by([:shuffle(area, seeds.1)] + after))
-    expect one.size == other.size
-    expect one[one.size - 1].events(seat) == other[one.size - 1].events(seat)
-
-    // Until the seat is shown a different face, even the bytes are the same.
-    var move = 0
-    while move + 1 < one.size
-        and one[move + 1].known_faces(seat) == other[move + 1].known_faces(seat) {
-      move += 1
-    }
-
-    expect sent_to(seat, one[move].record) == sent_to(seat, other[move].record)
-
-    // That can come early, so also play to the end without the moves that could show it a card.
-    hidden = after.filter(action => not could_show(action, seat))
-    one_end = final_model(pack.faces, start.followed_by([:shuffle(area, seeds.0)] + hidden))
-    other_end = final_model(pack.faces, start.followed_by([:shuffle(area, seeds.1)] + hidden))
-    expect sent_to(seat, one_end.record) == sent_to(seat, other_end.record)
-  }
-}
-
-test "a card keeps its handle until a hidden shuffle, and no handle is used again" (
-  game: Game,
-  seat: Seat,
-) {
-  models = history(Pack.singles.faces, game)
-  received = received_by(seat, models[models.size - 1].record)
-
-  // A trail is a card and the number of times that the seat has lost track of it.
-  var handles = Map<(Int, Int), Int>(), trails = Map<Int, (Int, Int)>()
-  for move, model in models {
-    view = received.view_after(move) else panic("the stream has every move")
-    for zone, pile in model.piles {
-      for depth, card in pile {
-        trail = (card.id, card.lost_by.count(other => other == seat))
-        handle = Int(view.piles[zone][depth].handle)
-        expect handles.get_or_insert(trail, handle) == handle
-        expect trails.get_or_insert(handle, trail) == trail
-      }
-    }
-  }
-}
-
-test "later moves only add to a stream" (before: Game, after: List<Action>, seat: Seat) {
-  so_far = final_model(Pack.singles.faces, before)
-  whole = final_model(Pack.singles.faces, before.followed_by(after))
-  expect sent_to(seat, whole.record).starts_with(sent_to(seat, so_far.record))
-}
-
-// The record of a model with seed 0, with another line in place of its `seed` line.
-fn Model.record_with(self, line: Str) -> Text { @record.replace("seed 0", line) }
-
-// Plays the actions that a record with no seed may have, expects the model's refusal of each of the
-// others, and returns those refusals.
-fn refusals_of(faces: [Text], actions: [Action]) -> List<BadInput> {
-  var model = Model.new(faces, 0), refusals = List<BadInput>()
-  for action in actions {
-    var next = copy model
-    if not next.play(action) { continue }
-    if next.refusal is some(refusal) {
-      expect record.parse(next.record_with("")) fails BadInput(e) and e == refusal
-      refusals.push(refusal)
-    } else {
-      expect record.parse(next.record_with("")).play == record.parse(next.record).play
-      model = next
-    }
-  }
-
-  refusals
-}
-
-test "with no seed, a line is refused just when it breaks the rule on open cards" (
-  shuffled: List<Area>,
-  actions: List<Action>,
-  pack: Pack,
-) {
-  _ = refusals_of(pack.faces, shuffled.map(area => Action.open_shuffle(area, none)) + actions)
-}
-
-// Generated actions seldom name a card, so most of these do.
-fn random_action(edit rng: random.Rng) -> Action {
-  areas: List<Area> = [:deck, :deck, :deck, :aside] + Area.all
-  from = areas[rng.below(areas.size)]
-  to = areas[rng.below(areas.size)]
-  picks = List.filled_by(1 + rng.below(2), _ => Pick {
-    depth: u8(rng.below(256)),
-    is_by_face: rng.below(4) > 0,
-  })
-
-  selection: Selection = if rng.below(6) == 0 { :every_card } else { :listed(picks) }
-  match rng.below(10) {
-    0 => :open_shuffle(from, none)
-    1 => :open_shuffle(from, selection)
-    2 => :show(selection, from, :only([Seat.all[rng.below(3)]]))
-    3 => :draw(from, 1, to)
-    else => :move(selection, from, to, :position(u8(rng.below(256))))
-  }
-}
-
-test "long games with no seed meet each rule on open cards, and are refused as the model is" {
-  var rng = random.new(0), refusals = List<BadInput>()
-  for game in 0..600 {
-    actions = List.filled_by(40, _ => random_action(edit rng))
-    pack: Pack = if game % 4 > 0 { :copies } else { :singles }
-    refusals.append(refusals_of(pack.faces, actions))
-  }
-
-  for words in ["by its face", "above or below", "above the one", "a seat knows"] {
-    expect refusals.count(refusal => refusal.message.contains(words)) >= 50
-  }
-}
-
-// Each face that the seat is sent, with its move. The order within a move is left out.
-fn faces_sent(session: record.Session, seat: Seat) -> List<(Int, Text)> {
-  var move = 0, faces = List<(Int, Text)>()
-  for message in stream.split(session, seat.name).messages {
-    if message.face is some(face) { faces.push((move, face)) }
-    if message.event is :end(_) { move += 1 }
-  }
-
-  faces.sorted()
-}
-
-// This doesn't use the model's rule: it keeps whichever lines the real code accepts.
-test "with no seed, no seat is sent a face that another deal would change" (actions: List<Action>) {
-  var model = Model.new(Pack.singles.faces, 0)
-  for action in [Action.open_shuffle(:deck, none)] + actions {
-    // Taking a card out by its face closes a gap, whose place is still up to seed 0.
-    if action is :move(:listed(picks), _, _, _) and picks.any(pick => pick.is_by_face) { continue }
-    var next = copy model
-    if not next.play(action) { continue }
-    _ = record.parse(next.record_with("")) catch _ { continue }
-    model = next
-  }
-
-  session = record.parse(model.record_with(""))
-  for seed in 1..=5 {
-    // Another deal may have burned a card that a later line asks for.
-    dealt_again = record.parse(model.record_with("seed {seed}")) catch _ { continue }
-    for seat in Seat.all {
-      expect faces_sent(dealt_again, seat) == faces_sent(session, seat)
-    }
-  }
-}
-
-test "adding or removing a face on any line of a stream is refused at that line" (
-  game: Game,
-  seat: Seat,
-) {
-  lines =
-    sent_to(seat, final_model(Pack.singles.faces, game).record).lines().map(line => Text(line))
-  for at in 1..lines.size {
-    (event, face) = lines[at].cut_text(`,"face"`)
-    flipped = if face is none { event[..event.size - 1] + `,"face":"FA"}` } else { event + "}" }
-    var edited = copy lines
-    edited[at] = flipped
-    expect stream.parse(edited.join("\n")) fails BadInput(e) and e.line == at + 1
-  }
 }
