@@ -1,3 +1,5 @@
+import ./lines { problem_in }
+
 const table_zones: List<Zone> = [
   Zone { name: "deck", seen_by: [] },
   Zone { name: "hand", seen_by: [] },
@@ -9,11 +11,7 @@ fn read_list(text: Str) -> Inventory { parse(text, table_zones, [2, 1, 1, 0]) }
 
 // Returns what's wrong with a list.
 fn problem(text: Str) -> Text {
-  _ = read_list(text) catch e {
-    return if e.line is some(line) { "{line}: {e.message}" } else { e.message }
-  }
-
-  "nothing"
+  problem_in(() => { _ = read_list(text) })
 }
 
 test "lines with the same zones add up, and faces keep the order in which they're first named" {

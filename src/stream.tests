@@ -1,3 +1,4 @@
+import ./lines { problem_in }
 import ./record
 
 const game = """
@@ -51,11 +52,7 @@ expect reads_back_with(each(" ", `\n`, `\`, "}", "null", "\u{a0}", "\u{1f0a1}"))
 
 // Returns what's wrong with Ann's stream once some of its text is replaced.
 fn damage(from: Str, to: Str) -> Text {
-  _ = parse(ann_stream().text().replace(from, to)) catch e {
-    return if e.line is some(line) { "{line}: {e.message}" } else { e.message }
-  }
-
-  "nothing"
+  problem_in(() => { _ = parse(ann_stream().text().replace(from, to)) })
 }
 
 test "a message that doesn't fit the view is refused" {
