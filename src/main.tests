@@ -109,74 +109,6 @@ test "a record with a mistake changes no stream" with scenarios {
   })
 }
 
-const five_cards = """
-  seats ann bob
-  zone deck
-  zone ann-hand seen by ann
-  zone bob-hand seen by bob
-  cards deck Ace Two Six Ten King
-  """
-
-const forgotten_card = """
-  shuffle deck to King
-  draw from deck to bob-hand
-  draw from deck to ann-hand
-  """
-
-test "drawing a card that the shuffle left open is a mistake, and changes no stream"
-    with scenarios {
-  with_tool(() => {
-    expect run_command("encode game out") == CommandResult {}
-    before = read_file("out/ann.jsonl")
-    write_file("game.txt", "{five_cards}\n{forgotten_card}")
-    expect run_command(each("encode game.txt out", "table game.txt", "table game.txt --after 1"))
-      == refused(
-        1,
-        "game.txt:8: the shuffle on line 6 left the card at @1 in deck open, "
-          + "so name the card by its face or add a 'seed' line to the setup",
-      )
-    expect read_file("out/ann.jsonl") == before
-  })
-}
-
-test "a seed line asks the tool to deal, even if it's seed 0" with scenarios {
-  with_tool(() => {
-    expect run_command("table -", input: "{five_cards}\nseed 0\n{forgotten_card}") == printed("""
-      The true table after move 3
-      deck      3  Ace, Ten, Six
-      ann-hand  1  Two
-      bob-hand  1  King
-      """)
-  })
-}
-
-test "open cards can be burned, named and shown as a whole hand" with scenarios {
-  with_tool(() => {
-    write_file(
-      "game.txt",
-      """
-        {five_cards}
-        zone burn
-        shuffle deck to King Ace
-        draw 2 from deck to bob-hand
-        shuffle bob-hand
-        reveal all in bob-hand to ann
-        move Six from deck to ann-hand
-        draw from deck to burn
-        move King from bob-hand to ann-hand
-        """,
-    )
-    expect run_command("encode game.txt out") == CommandResult {}
-    expect run_command("decode out/ann.jsonl") == printed("""
-      ann's view after move 7
-      deck      1  #9
-      ann-hand  2  #11 King, #10 Six
-      bob-hand  1  #12 Ace
-      burn      1  #8
-      """)
-  })
-}
-
 const four_zones = """
   seats ann bob
   zone deck
@@ -191,6 +123,68 @@ fn refusal_of(lines: Str) -> CommandResult {
   result = run_command(each("encode game.txt out", "table game.txt"))
   expect read_file("out/ann.jsonl") is none
   result
+}
+
+const forgotten_card = """
+  cards deck Ace Two Six Ten King
+  shuffle deck to King
+  draw from deck to bob-hand
+  draw from deck to ann-hand
+  """
+
+test "drawing a card that the shuffle left open is a mistake, and changes no stream"
+    with scenarios {
+  with_tool(() => {
+    expect run_command("encode game out") == CommandResult {}
+    before = read_file("out/ann.jsonl")
+    write_file("game.txt", "{four_zones}\n{forgotten_card}")
+    expect run_command(each("encode game.txt out", "table game.txt", "table game.txt --after 1"))
+      == refused(
+        1,
+        "game.txt:9: the shuffle on line 7 left the card at @1 in deck open, "
+          + "so name the card by its face or add a 'seed' line to the setup",
+      )
+    expect read_file("out/ann.jsonl") == before
+  })
+}
+
+test "a seed line asks the tool to deal, even if it's seed 0" with scenarios {
+  with_tool(() => {
+    expect run_command("table -", input: "{four_zones}\nseed 0\n{forgotten_card}") == printed("""
+      The true table after move 3
+      deck      3  Ace, Ten, Six
+      burn      0
+      ann-hand  1  Two
+      bob-hand  1  King
+      """)
+  })
+}
+
+test "open cards can be burned, named and shown as a whole hand" with scenarios {
+  with_tool(() => {
+    write_file(
+      "game.txt",
+      """
+        {four_zones}
+        cards deck Ace Two Six Ten King
+        shuffle deck to King Ace
+        draw 2 from deck to bob-hand
+        shuffle bob-hand
+        reveal all in bob-hand to ann
+        move Six from deck to ann-hand
+        draw from deck to burn
+        move King from bob-hand to ann-hand
+        """,
+    )
+    expect run_command("encode game.txt out") == CommandResult {}
+    expect run_command("decode out/ann.jsonl") == printed("""
+      ann's view after move 7
+      deck      1  #9
+      burn      1  #8
+      ann-hand  2  #11 King, #10 Six
+      bob-hand  1  #12 Ace
+      """)
+  })
 }
 
 test "a named draw that could shift a card whose place is known is a mistake" with scenarios {
