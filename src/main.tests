@@ -16,6 +16,8 @@ fn refused(exit_code: Int, message: Str) -> CommandResult {
   CommandResult { exit_code, stderr: "cardsplit: {message}\n" }
 }
 
+// The table command, and what all commands share.
+
 test "table prints the true table after any move" with scenarios {
   with_tool(() => {
     expect run_command("table game") == printed("""
@@ -49,65 +51,15 @@ test "a bad record or request is refused" with scenarios {
   })
 }
 
-test "a card, a zone or a seat may be named note" with scenarios {
+test "a reader that goes away ends the tool with 141" with scenarios {
   with_tool(() => {
-    game = """
-      seats note
-      zone deck
-      zone note seen by note
-      cards deck note Ace
-      note "before the first move"
-      move note from deck to note
-      note done
-      """
-    expect run_command("table -", input: game) == printed("""
-      The true table after move 1
-      deck  1  Ace
-      note  1  note
-      """)
+    process = start_command("table game")
+    process.close_output()
+    expect process.wait_for_exit(1m) == 141
   })
 }
 
-test "a note without exactly one text is a mistake, for encode and table alike" with scenarios {
-  with_tool(() => {
-    command = each("encode game.txt out", "table game.txt")
-    start = """
-      seats ann bob
-      zone deck
-      zone hand seen by ann
-      cards deck Ace King
-      draw from deck to hand
-      note "Round 1"
-      """
-    write_file("game.txt", "{start}\nnote Round 2\n")
-    expect run_command(command)
-      == refused(1, "game.txt:7: expected the end of the line, but found '2'")
-    write_file("game.txt", "{start}\n\nnote   # nothing to say\n")
-    expect run_command(command)
-      == refused(1, "game.txt:8: expected a note's text, but the line ends")
-    expect read_file("out/ann.jsonl") is none
-  })
-}
-
-test "encode writes a stream for each seat" with scenarios {
-  with_tool(() => {
-    expect run_command("encode game out/streams") == CommandResult {}
-    session = record.parse(example)
-    for seat in ["ann", "bob", "cy"] {
-      expect read_file("out/streams/{seat}.jsonl") == stream.split(session, seat).text()
-    }
-  })
-}
-
-test "a record with a mistake changes no stream" with scenarios {
-  with_tool(() => {
-    expect run_command("encode game out") == CommandResult {}
-    before = read_file("out/ann.jsonl")
-    write_file("bad", concat([example, "shuffle deck\nmove King from cy-hand to discard"]))
-    expect run_command("encode bad out") == refused(1, "bad:24: there's no King in cy-hand")
-    expect read_file("out/ann.jsonl") == before
-  })
-}
+// Open cards and miswritten cards lines, which encode and table treat alike.
 
 const four_zones = """
   seats ann bob
@@ -305,6 +257,28 @@ test "lines that come close to those mistakes are accepted" with scenarios {
   })
 }
 
+// The encode command.
+
+test "encode writes a stream for each seat" with scenarios {
+  with_tool(() => {
+    expect run_command("encode game out/streams") == CommandResult {}
+    session = record.parse(example)
+    for seat in ["ann", "bob", "cy"] {
+      expect read_file("out/streams/{seat}.jsonl") == stream.split(session, seat).text()
+    }
+  })
+}
+
+test "a record with a mistake changes no stream" with scenarios {
+  with_tool(() => {
+    expect run_command("encode game out") == CommandResult {}
+    before = read_file("out/ann.jsonl")
+    write_file("bad", concat([example, "shuffle deck\nmove King from cy-hand to discard"]))
+    expect run_command("encode bad out") == refused(1, "bad:24: there's no King in cy-hand")
+    expect read_file("out/ann.jsonl") == before
+  })
+}
+
 test "a seat's name that's too long for a file is a mistake, and changes no stream" with scenarios {
   with_tool(() => {
     longest = "b".repeat(249)
@@ -361,6 +335,8 @@ test "whatever fails while it's saved, a stream is the old one or the new one" w
   })
 }
 
+// The decode and log commands.
+
 test "decode prints a seat's view after any move" with scenarios {
   with_tool(() => {
     expect run_command("encode game out") == CommandResult {}
@@ -401,6 +377,77 @@ test "decode refuses a move that isn't there, and damage anywhere in the stream"
       == refused(1, "standard input:32: expected the end of move 10")
   })
 }
+
+test "log retells a stream" with scenarios {
+  with_tool(() => {
+    expect run_command("encode game out") == CommandResult {}
+    expect run_command("log -", input: read_file("out/ann.jsonl") else "") == printed("""
+      What ann saw
+      0: deck starts with #1-#10
+      1: deck is shuffled, so #1-#10 become #11-#20 in some order
+      2: #11 Priest goes from deck to ann-hand
+      3: #12 goes from deck to bob-hand
+      4: #13 goes from deck to cy-hand
+      5: #14 King goes from deck to ann-hand
+      6: #11 Priest goes from ann-hand to discard
+      7: #12 Baron in bob-hand is shown to ann
+      8: #15 goes from deck to bob-hand
+      9: bob-hand is shuffled, so #15, #12 Baron become #21, #22 in some order
+      10: #22 goes from bob-hand to deck at @6
+      """)
+  })
+}
+
+test "a seat that sees a shuffled hand follows its cards, and another seat loses them"
+    with scenarios {
+  with_tool(() => {
+    game = """
+      seats ann bob
+      zone deck
+      zone ann-hand seen by ann
+      zone bob-hand seen by bob
+      zone "side pile"
+      cards deck Guard Red King Maid
+      cards ann-hand Guard "Red Ten"
+      draw from deck to bob-hand
+      note "Bob drew the Guard"
+      note "Red Ten is high"
+      shuffle ann-hand to "Red Ten" Guard
+      move bottom from ann-hand to "side pile"
+      shuffle "side pile"
+      move bottom 2 from deck to ann-hand at @2
+      reveal top in deck to all
+      note "Red Ten is high"
+      """
+    expect run_command("encode - out", input: game) == CommandResult {}
+    expect run_command("log out/ann.jsonl") == printed("""
+      What ann saw
+      0: deck starts with #1-#4
+      0: ann-hand starts with #5 Guard, #6 "Red Ten"
+      1: #1 goes from deck to bob-hand
+      1: note: Bob drew the Guard
+      1: note: (withheld)
+      2: ann-hand is shuffled, and holds #6 "Red Ten", #5 Guard
+      3: #5 Guard goes from ann-hand to "side pile"
+      4: "side pile" is shuffled, and holds #5 Guard
+      5: #3 King goes from deck to ann-hand at @2
+      5: #4 Maid goes from deck to ann-hand at @2
+      6: #2 Red in deck is shown to ann, bob
+      6: note: Red Ten is high
+      """)
+    expect run_command("decode out/bob.jsonl") == printed("""
+      bob's view after move 6
+      deck         1  #2 Red
+      ann-hand     3  #7, #4, #3
+      bob-hand     1  #1 Guard
+      "side pile"  1  #8
+      """)
+    expect run_command("decode out/bob.jsonl --after 7")
+      == refused(2, "there's no move 7, since the last is 6")
+  })
+}
+
+// Damaged streams, which decode, log and deduce refuse alike.
 
 // Ann's stream of a card that's put into the deck and then drawn, with these ends to the two lines.
 fn drawn_card(in_deck: Str, in_hand: Str) -> Text {
@@ -476,72 +523,45 @@ test "a stream that follows a card through a hidden shuffle is refused" with sce
   })
 }
 
-test "log retells a stream" with scenarios {
+// Notes, in every command.
+
+test "a card, a zone or a seat may be named note" with scenarios {
   with_tool(() => {
-    expect run_command("encode game out") == CommandResult {}
-    expect run_command("log -", input: read_file("out/ann.jsonl") else "") == printed("""
-      What ann saw
-      0: deck starts with #1-#10
-      1: deck is shuffled, so #1-#10 become #11-#20 in some order
-      2: #11 Priest goes from deck to ann-hand
-      3: #12 goes from deck to bob-hand
-      4: #13 goes from deck to cy-hand
-      5: #14 King goes from deck to ann-hand
-      6: #11 Priest goes from ann-hand to discard
-      7: #12 Baron in bob-hand is shown to ann
-      8: #15 goes from deck to bob-hand
-      9: bob-hand is shuffled, so #15, #12 Baron become #21, #22 in some order
-      10: #22 goes from bob-hand to deck at @6
+    game = """
+      seats note
+      zone deck
+      zone note seen by note
+      cards deck note Ace
+      note "before the first move"
+      move note from deck to note
+      note done
+      """
+    expect run_command("table -", input: game) == printed("""
+      The true table after move 1
+      deck  1  Ace
+      note  1  note
       """)
   })
 }
 
-test "a seat that sees a shuffled hand follows its cards, and another seat loses them"
-    with scenarios {
+test "a note without exactly one text is a mistake, for encode and table alike" with scenarios {
   with_tool(() => {
-    game = """
+    command = each("encode game.txt out", "table game.txt")
+    start = """
       seats ann bob
       zone deck
-      zone ann-hand seen by ann
-      zone bob-hand seen by bob
-      zone "side pile"
-      cards deck Guard Red King Maid
-      cards ann-hand Guard "Red Ten"
-      draw from deck to bob-hand
-      note "Bob drew the Guard"
-      note "Red Ten is high"
-      shuffle ann-hand to "Red Ten" Guard
-      move bottom from ann-hand to "side pile"
-      shuffle "side pile"
-      move bottom 2 from deck to ann-hand at @2
-      reveal top in deck to all
-      note "Red Ten is high"
+      zone hand seen by ann
+      cards deck Ace King
+      draw from deck to hand
+      note "Round 1"
       """
-    expect run_command("encode - out", input: game) == CommandResult {}
-    expect run_command("log out/ann.jsonl") == printed("""
-      What ann saw
-      0: deck starts with #1-#4
-      0: ann-hand starts with #5 Guard, #6 "Red Ten"
-      1: #1 goes from deck to bob-hand
-      1: note: Bob drew the Guard
-      1: note: (withheld)
-      2: ann-hand is shuffled, and holds #6 "Red Ten", #5 Guard
-      3: #5 Guard goes from ann-hand to "side pile"
-      4: "side pile" is shuffled, and holds #5 Guard
-      5: #3 King goes from deck to ann-hand at @2
-      5: #4 Maid goes from deck to ann-hand at @2
-      6: #2 Red in deck is shown to ann, bob
-      6: note: Red Ten is high
-      """)
-    expect run_command("decode out/bob.jsonl") == printed("""
-      bob's view after move 6
-      deck         1  #2 Red
-      ann-hand     3  #7, #4, #3
-      bob-hand     1  #1 Guard
-      "side pile"  1  #8
-      """)
-    expect run_command("decode out/bob.jsonl --after 7")
-      == refused(2, "there's no move 7, since the last is 6")
+    write_file("game.txt", "{start}\nnote Round 2\n")
+    expect run_command(command)
+      == refused(1, "game.txt:7: expected the end of the line, but found '2'")
+    write_file("game.txt", "{start}\n\nnote   # nothing to say\n")
+    expect run_command(command)
+      == refused(1, "game.txt:8: expected a note's text, but the line ends")
+    expect read_file("out/ann.jsonl") is none
   })
 }
 
@@ -690,6 +710,8 @@ test "decode and deduce pass over notes" with scenarios {
       """)
   })
 }
+
+// The deduce command.
 
 const example_list: [u8] = embed "../examples/courtiers-list.txt"
 
@@ -874,13 +896,5 @@ test "a list and a printed name need no quotes for what only a cards line refuse
 test "a table with no cards needs no list" with scenarios {
   with_tool(() => {
     expect deduced("zone deck", "") == printed("ann's deductions at the start")
-  })
-}
-
-test "a reader that goes away ends the tool with 141" with scenarios {
-  with_tool(() => {
-    process = start_command("table game")
-    process.close_output()
-    expect process.wait_for_exit(1m) == 141
   })
 }
