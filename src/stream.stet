@@ -29,13 +29,17 @@ pub Message is Json {
 
 pub type Stream { pub readonly header: Header, pub readonly messages: List<Message> }
   // Whether it was made here or read from a file, its faces agree with its first line.
-  claim every message in @messages { (message.face is not none) == shows(@header, message.event) }
+  claim has_faces_as_shown(@header, @messages)
 
   // So do its shuffles.
   claim has_right_shuffles(@header, @messages)
 
   // Only the end of a move has notes, so a log leaves none out.
-  claim every message in @messages { message.notes.is_empty() or message.event is :end(_) }
+  claim has_notes_only_at_ends(@messages)
+
+spec fn has_faces_as_shown(header: Header, messages: [Message]) -> Bool {
+  every message in messages { (message.face is not none) == shows(header, message.event) }
+}
 
 // Whether the event's card arrives in a zone that the header says its seat sees, or is revealed to
 // that seat.
@@ -73,6 +77,10 @@ spec fn cards_in(messages: [Message], zone: Int) -> Int {
     :move(move) => Int(move.to == zone) - Int(move.from == zone)
     :reveal(_) | :reorder(_) | :shuffle(_) | :end(_) => 0
   }
+}
+
+spec fn has_notes_only_at_ends(messages: [Message]) -> Bool {
+  every message in messages { message.notes.is_empty() or message.event is :end(_) }
 }
 
 // The messages up to the end of that move, or none if there's no such move.

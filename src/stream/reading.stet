@@ -1,44 +1,49 @@
 // Reads a stream's text, which may have been damaged or edited.
 part of stream
 
+// The lines that have been accepted so far, and the view that they give.
+type Reader { header: Header, messages: List<Message> = [], view: View }
+
 // Accepts a stream only if each message fits the header and the view so far, and its last move is
 // complete.
 pub fn parse(input: [u8]) -> Stream {
-  var header: Header? = none, messages = List<Message>(), view = View.new(0)
+  var started: Reader? = none
   each_line(input, (_, line) => {
-    invariant every message in messages {
-      header is some(first) and (message.face is not none) == shows(first, message.event)
-    }
+    invariant if started is some(reader) { reader.is_consistent() }
 
-    invariant if header is some(first) {
-      has_right_shuffles(first, messages)
-        and view.piles.size == first.zones.size
-        and every zone, pile in view.piles { pile.size == cards_in(messages, zone) }
-    }
-
-    if header is some(first) {
-      message = parse_line<Message>(line, "a message")
-      view.apply(message.event, message.face)
-      first.check_face(message)
-      first.check_shuffle(message.event, view)
-      if not message.notes.is_empty() and message.event is not :end(_) {
-        fail mistake("there are notes, but this isn't the end of a move")
-      }
-
-      messages.push(message)
+    if edit started is some(reader) {
+      reader.accept(parse_line<Message>(line, "a message"))
     } else {
-      first = parse_line<Header>(line, "a stream's header")
-      view = View.new(first.zones.size)
-      header = first
+      header = parse_line<Header>(line, "a stream's header")
+      started = Reader { view: View.new(header.zones.size), header }
     }
   })
 
-  some(complete) = header else fail BadInput { line: none, message: "the stream is empty" }
+  some(Reader { header, messages, view }) = take started
+    else fail BadInput { line: none, message: "the stream is empty" }
   if messages.last()?.event is not some(:end(_)) {
     fail BadInput { line: none, message: "the stream is cut off in move {view.move}" }
   }
 
-  Stream { header: complete, messages }
+  Stream { header, messages }
+}
+
+// Whether the messages could be a Stream's, and the view has their counts.
+spec fn Reader.is_consistent(self) -> Bool {
+  has_faces_as_shown(@header, @messages)
+    and has_right_shuffles(@header, @messages)
+    and has_notes_only_at_ends(@messages)
+    and @view.piles.size == @header.zones.size
+    and every zone, pile in @view.piles { pile.size == cards_in(@messages, zone) }
+}
+
+// If this fails, the reader is of no further use.
+fn Reader.accept(edit self, take message: Message) {
+  @view.apply(message.event, message.face)
+  @header.check_face(message)
+  @header.check_shuffle(message.event, @view)
+  check_notes(message)
+  @messages.push(message)
 }
 
 // The view has already checked that the message's zones are there.
@@ -80,6 +85,12 @@ fn Header.check_shuffle(self, event: Event, view: View) {
 
 fn Header.loses_track(self, zone: Size, view: View) -> Bool {
   breaks_trail(@zones[zone], view.piles[zone].size, @seat)
+}
+
+fn check_notes(message: Message) {
+  if not message.notes.is_empty() and message.event is not :end(_) {
+    fail mistake("there are notes, but this isn't the end of a move")
+  }
 }
 
 fn parse_line<T: Json + Owned>(line: Str, what: Str) -> T {
