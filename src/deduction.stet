@@ -49,7 +49,7 @@ fn trace_cards(zone_count: Size, messages: [Message], listed: Inventory) -> (Net
       :move(_) | :reveal(_) | :reorder(_) | :end(_) => {}
     }
 
-    view.apply(message.event, message.face) catch _ { panic("a stream is checked as it's read") }
+    view.apply(message.event, message.face)
   }
 
   var zones = List<Size>()

@@ -5,7 +5,7 @@ import system
 import ./deduction
 import ./display
 import ./inventory
-import ./lines { BadInput }
+import ./lines { BadInput, Mistake }
 import ./record
 import ./story
 import ./stream { Stream }
@@ -50,9 +50,12 @@ fn main() -> u8 {
 fn run(command: Command) {
   match command {
     :encode(file, folder) => encode(file, folder.path())
-    :decode(file, when) => print(seat_view(load(file, stream.parse), when))
-    :log(file) => print(seat_story(load(file, stream.parse)))
-    :deduce(file, list, when) => print(seat_deductions(file, list, when))
+    :decode(file, when) => print(from_stream(file, received => seat_view(received, when)))
+    :log(file) => print(from_stream(file, story.tell))
+    :deduce(file, list, when) => {
+      refuse_shared_input(file, list)
+      print(from_stream(file, received => seat_deductions(received, list, when)))
+    }
     :table(file, when) => print(true_table(load(file, record.parse), when))
   }
 }
@@ -103,27 +106,29 @@ fn is_record(path: Path, file: cli.FileOrDash, input: [u8]) -> Bool {
   found.kind is :file and found.size == input.size and io.read(path) == input
 }
 
+// Reading a stream replays every message, so `report` can't find a mistake when it replays them.
+fn from_stream(file: cli.FileOrDash, report: fn(Stream) -> Text fails Mistake | Failure) -> Text {
+  received = load(file, stream.parse)
+  report(received) catch Mistake(_) { panic("a stream is checked as it's read") }
+}
+
 fn seat_view(received: Stream, when: When) -> Text {
   move = when.after else received.last_move()
-  found = received.view_after(move) catch _ { panic("a stream is checked as it's read") }
-  view = found else fail no_such_move(move, received.last_move())
+  view = received.view_after(move) else fail no_such_move(move, received.last_move())
   display.seat_view(received.header, view, move)
 }
 
-fn seat_story(received: Stream) -> Text {
-  story.tell(received) catch _ { panic("a stream is checked as it's read") }
-}
-
-fn seat_deductions(file: cli.FileOrDash, list: cli.FileOrDash, when: When) -> Text {
+fn refuse_shared_input(file: cli.FileOrDash, list: cli.FileOrDash) {
   if file.path() is none and list.path() is none {
     fail Failure { fault: :bad_request, message: "STREAM and LIST can't both be standard input" }
   }
+}
 
-  received = load(file, stream.parse)
+fn seat_deductions(received: Stream, list: cli.FileOrDash, when: When) -> Text {
   listed =
     load(list, input => inventory.parse(input, received.header.zones, received.start_counts()))
   move = when.after else received.last_move()
-  found = deduction.deduce(received, listed, move) catch e { fail bad_input(list, e) }
+  found = deduction.deduce(received, listed, move) catch BadInput(e) { fail bad_input(list, e) }
   ranges = found else fail no_such_move(move, received.last_move())
   display.deductions(received.header, listed.faces, ranges, move)
 }
