@@ -13,7 +13,7 @@ import ./notes { gives_away, names }
 import ./play { Card, Name, Play, Step, Zone }
 import ./record { Session }
 import ./sight { can_see, card_of, is_shown }
-import ./stream { Message, Stream, split }
+import ./stream { Message, Stream, have_screened_notes, split }
 
 // Whether the seat ever gets to see the card.
 spec fn ever_sees(play: Play, seat: Str, card: Card) -> Bool {
@@ -80,17 +80,14 @@ pub proof fn unseen_swap_changes_nothing(
 
   if split(session, seat) returns before and split(swapped, seat) returns after {
     shown = before.messages.map(each => each.face)
-    prove every at, message in before.messages {
-      message.event == after.messages[at].event and message.face == after.messages[at].face
-    }
-
-    prove after.messages.map(each => each.face) == shown
     prove is_permutation(session.faces, swapped.faces)
     prove every face in session.faces { swapped.faces.has(face) }
     prove every face in swapped.faces { session.faces.has(face) }
-    prove every at, message in before.messages { message.notes == after.messages[at].notes } by {
+    prove every at, message in before.messages {
+      if message.event is :end(end) { are_told_alike(session, swapped, end.move, shown[..at]) }
+    } by {
       if session.play.steps[at] is :end_move(move) {
-        prove message.event is :end(end) and end.move == move
+        prove message.event is :end(ending) and ending.move == move
         prove every note: Name {
           gives_away(note, session.faces, shown[..at])
             == gives_away(note, swapped.faces, shown[..at])
@@ -107,7 +104,47 @@ pub proof fn unseen_swap_changes_nothing(
         prove message.event is not :end(_)
       }
     }
+
+    same_contents_same_text(before, after, session, swapped)
   }
+}
+
+// Whether a seat that has been shown these faces is told the same of the move's notes in both
+// sessions.
+spec fn are_told_alike(session: Session, other: Session, move: Size, shown: [Name?]) -> Bool {
+  texts = session.notes.get(move) else []
+  others = other.notes.get(move) else []
+  texts.size == others.size and every i in 0..texts.size {
+    is_withheld = gives_away(texts[i], session.faces, shown)
+    is_withheld == gives_away(others[i], other.faces, shown)
+      and (is_withheld or texts[i] == others[i])
+  }
+}
+
+// The same events, faces and told notes give the same text.
+proof fn same_contents_same_text(
+  sent: Stream,
+  other_sent: Stream,
+  session: Session,
+  other: Session,
+) {
+  require sent.header == other_sent.header, sent.messages.size == other_sent.messages.size
+  require have_screened_notes(sent.messages, session),
+    have_screened_notes(other_sent.messages, other)
+  require every at, message in sent.messages {
+    message.event == other_sent.messages[at].event and message.face == other_sent.messages[at].face
+  }
+
+  spec shown = sent.messages.map(each => each.face)
+
+  require every at, message in sent.messages {
+    if message.event is :end(end) { are_told_alike(session, other, end.move, shown[..at]) }
+  }
+
+  claim if sent.text() returns text and other_sent.text() returns other_text { text == other_text }
+
+  prove other_sent.messages.map(each => each.face) == shown
+  prove every at, message in sent.messages { message.notes == other_sent.messages[at].notes }
 }
 
 proof fn unseen_faces_are_not_sent(
@@ -167,6 +204,16 @@ spec fn have_same_notes(session: Session, other: Session) -> Bool {
   }
 }
 
+// Whether each step that shows the seat a card shows the same face in both sessions, and their
+// notes are the same too.
+spec fn have_same_faces_and_notes(session: Session, other: Session, seat: Name) -> Bool {
+  require other.play.steps.size == session.play.steps.size
+
+  have_same_notes(session, other) and every i, step in session.play.steps {
+    if is_shown(session.play.zones, step, seat) { face_at(session, i) == face_at(other, i) }
+  }
+}
+
 // A seat can't follow a card through a shuffle of a zone that it can't see. However those shuffles
 // fall, and whatever the faces are, it gets the same events with the same handles. If it's also
 // shown the same faces, and the notes are the same, its stream is byte for byte the same.
@@ -182,10 +229,7 @@ pub proof fn hidden_shuffles_leave_no_trail(session: Session, other: Session, se
 
   claim if split(session, seat) returns sent
       and split(other, seat) returns other_sent
-      and have_same_notes(session, other)
-      and every i, step in session.play.steps {
-        if is_shown(session.play.zones, step, seat) { face_at(session, i) == face_at(other, i) }
-      } {
+      and have_same_faces_and_notes(session, other, seat) {
     if sent.text() returns text and other_sent.text() returns other_text { text == other_text }
   }
 
@@ -214,24 +258,8 @@ pub proof fn hidden_shuffles_leave_no_trail(session: Session, other: Session, se
 
   if split(session, seat) returns sent
       and split(other, seat) returns other_sent
-      and have_same_notes(session, other)
-      and every i, step in session.play.steps {
-        if is_shown(zones, step, seat) { face_at(session, i) == face_at(other, i) }
-      } {
-    shown = sent.messages.map(each => each.face)
-    prove every at, message in sent.messages {
-      message.event == other_sent.messages[at].event
-        and message.face == other_sent.messages[at].face
-    }
-
-    prove other_sent.messages.map(each => each.face) == shown
-    prove every at, message in sent.messages { message.notes == other_sent.messages[at].notes } by {
-      if message.event is :end(end) and session.notes.get(end.move) is some(texts) {
-        prove every note in texts {
-          gives_away(note, session.faces, shown[..at]) == gives_away(note, other.faces, shown[..at])
-        }
-      }
-    }
+      and have_same_faces_and_notes(session, other, seat) {
+    same_contents_same_text(sent, other_sent, session, other)
   }
 }
 

@@ -6,6 +6,18 @@ pub spec fn are_messages(messages: [Message], session: Session, seat: Name) -> B
   every at, message in messages { is_message(message, session, at, seat) }
 }
 
+// Whether the end of each move has that move's notes, screened by the faces that were sent before
+// it.
+pub spec fn have_screened_notes(messages: [Message], session: Session) -> Bool {
+  every i, message in messages {
+    if message.event is :end(end) and session.notes.get(end.move) is some(texts) {
+      are_screened(message.notes, texts, session.faces, messages.map(each => each.face)[..i])
+    } else {
+      message.notes.is_empty()
+    }
+  }
+}
+
 pub fn split(session: Session, seat: Name) -> Stream {
   // The header has only the seat's name and the zones.
   claim result.header == Header { seat, zones: session.play.zones }
@@ -38,13 +50,7 @@ pub fn split(session: Session, seat: Name) -> Stream {
   }
 
   // The end of a move has just that move's notes, in order, and no other note is withheld.
-  claim every i, message in result.messages {
-    if message.event is :end(end) and session.notes.get(end.move) is some(texts) {
-      are_screened(message.notes, texts, session.faces, result.messages.map(each => each.face)[..i])
-    } else {
-      message.notes.is_empty()
-    }
-  }
+  claim have_screened_notes(result.messages, session)
 
   claim are_messages(result.messages, session, seat)
 
