@@ -1,6 +1,7 @@
 // The promises about whole streams and views. The one about faces that weren't shown is on
 // stream.split, the one about exchanged names is in action.stet, the one about true counts is on
-// reasoning.ranges, and those about files are in main.
+// reasoning.ranges, and those about files are in main. The lemmas that these cite are in
+// proofs/promises.stet.
 import ./deduction { deduce }
 import ./handles { handles_after, handles_fit_the_table }
 import ./inventory { Inventory }
@@ -15,44 +16,7 @@ import ./record { Session }
 import ./sight { can_see, card_of, is_shown }
 import ./stream { Message, Stream, have_screened_notes, split }
 
-// Whether the seat ever gets to see the card.
-spec fn ever_sees(play: Play, seat: Str, card: Card) -> Bool {
-  any i in 0..play.steps.size { can_see(play.zones, play.steps[..i + 1], seat, card) }
-}
-
-// Whether the note names the face, and the seat can see no copy of it in the first `count` steps.
-spec fn names_unseen(note: Name, face: Name, session: Session, count: Int, seat: Name) -> Bool {
-  require count <= session.play.steps.size
-
-  names(note, face) and every i in 0..count {
-    every card, other in session.faces {
-      other != face
-        or not can_see(session.play.zones, session.play.steps[..i + 1], seat, Card(card))
-    }
-  }
-}
-
-// Whether each note is the same in both sessions, or else names `a` or `b` in both, before the seat
-// has seen a copy. That's what exchanging two such names does to a note.
-spec fn differ_only_in_notes_on(
-  session: Session,
-  other: Session,
-  a: Name,
-  b: Name,
-  seat: Name,
-) -> Bool {
-  every at, step in session.play.steps {
-    if step is :end_move(move) {
-      texts = session.notes.get(move) else []
-      others = other.notes.get(move) else []
-      texts.size == others.size and every i in 0..texts.size {
-        texts[i] == others[i] or every note in [texts[i], others[i]] {
-          names_unseen(note, a, session, at, seat) or names_unseen(note, b, session, at, seat)
-        }
-      }
-    }
-  }
-}
+part proofs/promises
 
 // Swapping two cards that a seat never sees leaves its stream byte for byte the same, whether or
 // not their names are exchanged in the notes too.
@@ -79,138 +43,8 @@ pub proof fn unseen_swap_changes_nothing(
   }
 
   if split(session, seat) returns before and split(swapped, seat) returns after {
-    shown = before.messages.map(each => each.face)
-    prove is_permutation(session.faces, swapped.faces)
-    prove every face in session.faces { swapped.faces.has(face) }
-    prove every face in swapped.faces { session.faces.has(face) }
-    prove every at, message in before.messages {
-      if message.event is :end(end) { are_told_alike(session, swapped, end.move, shown[..at]) }
-    } by {
-      if session.play.steps[at] is :end_move(move) {
-        prove message.event is :end(ending) and ending.move == move
-        prove every note: Name {
-          gives_away(note, session.faces, shown[..at])
-            == gives_away(note, swapped.faces, shown[..at])
-        }
-
-        prove every note: Name, face: Name {
-          if session.faces.has(face) and names_unseen(note, face, session, at, seat) {
-            gives_away(note, session.faces, shown[..at])
-          }
-        } by {
-          unseen_faces_are_not_sent(note, face, session, before.messages, at, seat)
-        }
-      } else {
-        prove message.event is not :end(_)
-      }
-    }
-
+    unseen_names_are_told_alike(session, swapped, session.face(a), session.face(b), seat)
     same_contents_same_text(before, after, session, swapped)
-  }
-}
-
-// Whether a seat that has been shown these faces is told the same of the move's notes in both
-// sessions.
-spec fn are_told_alike(session: Session, other: Session, move: Size, shown: [Name?]) -> Bool {
-  texts = session.notes.get(move) else []
-  others = other.notes.get(move) else []
-  texts.size == others.size and every i in 0..texts.size {
-    is_withheld = gives_away(texts[i], session.faces, shown)
-    is_withheld == gives_away(others[i], other.faces, shown)
-      and (is_withheld or texts[i] == others[i])
-  }
-}
-
-// The same events, faces and told notes give the same text.
-proof fn same_contents_same_text(
-  sent: Stream,
-  other_sent: Stream,
-  session: Session,
-  other: Session,
-) {
-  require sent.header == other_sent.header, sent.messages.size == other_sent.messages.size
-  require have_screened_notes(sent.messages, session),
-    have_screened_notes(other_sent.messages, other)
-  require every at, message in sent.messages {
-    message.event == other_sent.messages[at].event and message.face == other_sent.messages[at].face
-  }
-
-  spec shown = sent.messages.map(each => each.face)
-
-  require every at, message in sent.messages {
-    if message.event is :end(end) { are_told_alike(session, other, end.move, shown[..at]) }
-  }
-
-  claim if sent.text() returns text and other_sent.text() returns other_text { text == other_text }
-
-  prove other_sent.messages.map(each => each.face) == shown
-  prove every at, message in sent.messages { message.notes == other_sent.messages[at].notes }
-}
-
-proof fn unseen_faces_are_not_sent(
-  note: Name,
-  face: Name,
-  session: Session,
-  messages: [Message],
-  count: Int,
-  seat: Name,
-) {
-  require 0 <= count <= messages.size <= session.play.steps.size
-  require names_unseen(note, face, session, count, seat)
-  require every i, message in messages {
-    if message.face is some(sent) {
-      card_of(session.play.zones.size, session.play.steps[..i + 1]) is some(card)
-        and session.faces.get(Int(card)) == sent
-        and can_see(session.play.zones, session.play.steps[..i + 1], seat, card)
-    }
-  }
-
-  claim not messages.map(each => each.face)[..count].has(face)
-}
-
-// Whether the steps are the same, apart from the outcomes of shuffles in zones that the seat can't
-// see.
-spec fn differ_only_in_hidden_shuffles(
-  zones: [Zone],
-  one: [Step],
-  other: [Step],
-  seat: Name,
-) -> Bool {
-  one.size == other.size and every i in 0..one.size {
-    one[i] == other[i]
-      or (one[i] is :shuffle(zone, _)
-        and other[i] is :shuffle(other_zone, _)
-        and other_zone == zone
-        and zone < zones.size
-        and not zones[zone].seen_by.has(seat))
-  }
-}
-
-// The face of the card that step `at` adds, moves or reveals.
-spec fn face_at(session: Session, at: Int) -> Name? {
-  require 0 <= at < session.play.steps.size
-
-  session.faces.get(Int(try card_of(session.play.zones.size, session.play.steps[..at + 1])))
-}
-
-// Whether the sessions have the same notes, and any face that one of those names is in both or in
-// neither.
-spec fn have_same_notes(session: Session, other: Session) -> Bool {
-  identical(other.notes, session.notes) and every _, texts in session.notes {
-    every note in texts {
-      (every face in session.faces { other.faces.has(face) or not names(note, face) })
-        and every face in other.faces { session.faces.has(face) or not names(note, face) }
-    }
-  }
-}
-
-// Whether each step that shows the seat a card shows the same face in both sessions, and their
-// notes are the same too.
-spec fn have_same_faces_and_notes(session: Session, other: Session, seat: Name) -> Bool {
-  require other.play.steps.size == session.play.steps.size
-
-  have_same_notes(session, other) and every i, step in session.play.steps {
-    if is_shown(session.play.zones, step, seat) { face_at(session, i) == face_at(other, i) }
   }
 }
 
@@ -233,46 +67,11 @@ pub proof fn hidden_shuffles_leave_no_trail(session: Session, other: Session, se
     if sent.text() returns text and other_sent.text() returns other_text { text == other_text }
   }
 
-  zones = session.play.zones
-  prove every count in 0..=session.play.steps.size {
-    handles_after(zones, session.play.steps[..count], seat)
-      == handles_after(zones, other.play.steps[..count], seat)
-  } by {
-    each_start_is_legal(zones.size, session.play.steps, count)
-    each_start_is_legal(zones.size, other.play.steps, count)
-    same_handles(zones, session.play.steps[..count], other.play.steps[..count], seat)
-  }
-
-  prove every i in 0..session.play.steps.size {
-    if session.play.steps[i] != other.play.steps[i] {
-      session.play.steps[i] is :shuffle(zone, _)
-        and handles_after(zones, session.play.steps[..i], seat).piles[zone].size > 1
-    }
-  } by {
-    each_start_is_legal(zones.size, session.play.steps, i + 1)
-    each_start_is_legal(zones.size, other.play.steps, i + 1)
-    same_handles(zones, session.play.steps[..i], other.play.steps[..i], seat)
-    handles_fit_the_table(zones, session.play.steps[..i], seat)
-    handles_fit_the_table(zones, other.play.steps[..i], seat)
-  }
-
+  hidden_shuffles_give_same_events(session, other, seat)
   if split(session, seat) returns sent
       and split(other, seat) returns other_sent
       and have_same_faces_and_notes(session, other, seat) {
     same_contents_same_text(sent, other_sent, session, other)
-  }
-}
-
-proof fn same_handles(zones: [Zone], one: [Step], other: [Step], seat: Name) {
-  require is_legal(zones.size, one), is_legal(zones.size, other)
-  require differ_only_in_hidden_shuffles(zones, one, other, seat)
-
-  claim handles_after(zones, one, seat) == handles_after(zones, other, seat)
-
-  if one.size > 0 {
-    same_handles(zones, one[..one.size - 1], other[..one.size - 1], seat)
-    handles_fit_the_table(zones, one[..one.size - 1], seat)
-    handles_fit_the_table(zones, other[..one.size - 1], seat)
   }
 }
 
@@ -363,13 +162,6 @@ pub proof fn seen_zones_are_face_up(session: Session, seat: Name, move: Size, zo
   }
 }
 
-proof fn decodes_to_its_view(session: Session, seat: Name, move: Size) {
-  claim if split(session, seat) returns sent
-      and session.play.steps.find(:end_move(move)) is some(last) {
-    sent.view_after(move) is some(view) and is_view(view, session, last + 1, seat)
-  }
-}
-
 // If two streams are the same up to the end of a move, what follows in either changes nothing that
 // the seat can work out after that move, nor whether the list is refused.
 pub proof fn later_moves_change_no_deduction(
@@ -406,4 +198,91 @@ pub proof fn notes_change_nothing_else(session: Session, other: Session, seat: N
 
   decodes_to_its_view(session, seat, move)
   decodes_to_its_view(other, seat, move)
+}
+
+// The rest of this file defines the terms that those promises use.
+
+// Whether the seat ever gets to see the card.
+spec fn ever_sees(play: Play, seat: Str, card: Card) -> Bool {
+  any i in 0..play.steps.size { can_see(play.zones, play.steps[..i + 1], seat, card) }
+}
+
+// Whether the note names the face, and the seat can see no copy of it in the first `count` steps.
+spec fn names_unseen(note: Name, face: Name, session: Session, count: Int, seat: Name) -> Bool {
+  require count <= session.play.steps.size
+
+  names(note, face) and every i in 0..count {
+    every card, other in session.faces {
+      other != face
+        or not can_see(session.play.zones, session.play.steps[..i + 1], seat, Card(card))
+    }
+  }
+}
+
+// Whether each note is the same in both sessions, or else names `a` or `b` in both, before the seat
+// has seen a copy. That's what exchanging two such names does to a note.
+spec fn differ_only_in_notes_on(
+  session: Session,
+  other: Session,
+  a: Name,
+  b: Name,
+  seat: Name,
+) -> Bool {
+  every at, step in session.play.steps {
+    if step is :end_move(move) {
+      texts = session.notes.get(move) else []
+      others = other.notes.get(move) else []
+      texts.size == others.size and every i in 0..texts.size {
+        texts[i] == others[i] or every note in [texts[i], others[i]] {
+          names_unseen(note, a, session, at, seat) or names_unseen(note, b, session, at, seat)
+        }
+      }
+    }
+  }
+}
+
+// Whether the steps are the same, apart from the outcomes of shuffles in zones that the seat can't
+// see.
+spec fn differ_only_in_hidden_shuffles(
+  zones: [Zone],
+  one: [Step],
+  other: [Step],
+  seat: Name,
+) -> Bool {
+  one.size == other.size and every i in 0..one.size {
+    one[i] == other[i]
+      or (one[i] is :shuffle(zone, _)
+        and other[i] is :shuffle(other_zone, _)
+        and other_zone == zone
+        and zone < zones.size
+        and not zones[zone].seen_by.has(seat))
+  }
+}
+
+// The face of the card that step `at` adds, moves or reveals.
+spec fn face_at(session: Session, at: Int) -> Name? {
+  require 0 <= at < session.play.steps.size
+
+  session.faces.get(Int(try card_of(session.play.zones.size, session.play.steps[..at + 1])))
+}
+
+// Whether the sessions have the same notes, and any face that one of those names is in both or in
+// neither.
+spec fn have_same_notes(session: Session, other: Session) -> Bool {
+  identical(other.notes, session.notes) and every _, texts in session.notes {
+    every note in texts {
+      (every face in session.faces { other.faces.has(face) or not names(note, face) })
+        and every face in other.faces { session.faces.has(face) or not names(note, face) }
+    }
+  }
+}
+
+// Whether each step that shows the seat a card shows the same face in both sessions, and their
+// notes are the same too.
+spec fn have_same_faces_and_notes(session: Session, other: Session, seat: Name) -> Bool {
+  require other.play.steps.size == session.play.steps.size
+
+  have_same_notes(session, other) and every i, step in session.play.steps {
+    if is_shown(session.play.zones, step, seat) { face_at(session, i) == face_at(other, i) }
+  }
 }
