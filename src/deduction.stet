@@ -14,8 +14,9 @@ import ./words { written }
 // Returns each listed face's range in each zone, or none if there's no such move. The inventory has
 // to be one that was checked against this stream's setup.
 pub fn deduce(stream: Stream, listed: Inventory, move: Size) -> List<List<Range>>? {
-  (network, zones) = trace_cards(stream.header.zones.size, try stream.messages_until(move), listed)
-  reasoning.ranges(network, zones) catch e {
+  (network, zone_routes) =
+    trace_cards(stream.header.zones.size, try stream.messages_until(move), listed)
+  reasoning.ranges(network, zone_routes) catch e {
     face = written(listed.faces[e.face])
     fail BadInput { line: none, message: "the listed copies of {face} don't fit what was seen" }
   }
@@ -52,13 +53,13 @@ fn trace_cards(zone_count: Size, messages: [Message], listed: Inventory) -> (Net
     view.apply(message.event, message.face)
   }
 
-  var zones = List<Size>()
+  var zone_routes = List<Size>()
   for pile in view.piles {
     node = tracer.gather(pile)
-    zones.push(tracer.network.add_route(node, outside, List<Size?>.filled(pile.size, none)))
+    zone_routes.push(tracer.network.add_route(node, outside, List<Size?>.filled(pile.size, none)))
   }
 
-  (take tracer.network, zones)
+  (take tracer.network, zone_routes)
 }
 
 fn Tracer.new(faces: [Name]) -> Tracer {

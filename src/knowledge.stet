@@ -1,5 +1,4 @@
 // What a seat should know at each point, and the proof that its view keeps up with that.
-import ./events { Event }
 import ./handles {
   handles_after, handles_are_distinct, handles_fit_the_table, handles_only_grow, hides, tells,
 }

@@ -11,10 +11,12 @@ pub spec fn names(note: [u8], face: [u8]) -> Bool {
 }
 
 spec fn names_at(note: [u8], face: [u8], at: Int) -> Bool {
-  appears_at(note, face, at) and is_gap(note, at - 1) and is_gap(note, at + face.size)
+  appears_at(note, face, at)
+    and is_outside_word(note, at - 1)
+    and is_outside_word(note, at + face.size)
 }
 
-spec fn is_gap(note: [u8], at: Int) -> Bool {
+spec fn is_outside_word(note: [u8], at: Int) -> Bool {
   note.get(at) is not some('a'..='z' | 'A'..='Z' | '0'..='9')
 }
 

@@ -17,8 +17,8 @@ fn Network.add_zone(edit self, cards: [(Size, Size?)]) -> Size {
   @add_route(zone, 0, List<Size?>.filled(cards.size, none))
 }
 
-fn shown(network: Network, zones: [Size]) -> List<Text> {
-  ranges(network, zones).map(row => row.map(range => "{range.least}-{range.most}").join(" "))
+fn shown(network: Network, zone_routes: [Size]) -> List<Text> {
+  ranges(network, zone_routes).map(row => row.map(range => "{range.least}-{range.most}").join(" "))
 }
 
 test "a face's least in a zone leaves less room there for the others" {

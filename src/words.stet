@@ -13,8 +13,9 @@ const keywords: List<Text> = ["all", "at", "bottom", "from", "in", "to", "top"]
 
 data Word { text: Text, is_quoted: Bool }
 
-// `comment_number` has any digits that come right after the # of the line's comment.
-pub type Words { words: List<Word>, comment_number: Text = "", next: Size = 0 }
+// `digits_after_hash` has any digits that come right after the # of the line's comment. Only a
+// `cards` line needs them, so that `refuse_miswritten_names` can catch a face such as Agent #1.
+pub type Words { words: List<Word>, digits_after_hash: Text = "", next: Size = 0 }
 
 pub fn Words.of(line: Str) -> Words {
   // Otherwise a comment would hide what looks like the next line.
@@ -27,7 +28,7 @@ pub fn Words.of(line: Str) -> Words {
     scanner.skip_while(separators)
     if scanner.is_at_end() { return Words { words } }
     if scanner.eat("#") {
-      return Words { words, comment_number: scanner.eat_while(decimal_digits) }
+      return Words { words, digits_after_hash: scanner.eat_while(decimal_digits) }
     }
 
     if scanner.eat("\"") {
@@ -75,9 +76,9 @@ pub fn Words.refuse_miswritten_names(self) {
     }
   }
 
-  if not @comment_number.is_empty() {
+  if not @digits_after_hash.is_empty() {
     advice = "put the whole name in double quotes, or a space after the #"
-    fail mistake("#{@comment_number} would start a comment, so {advice}")
+    fail mistake("#{@digits_after_hash} would start a comment, so {advice}")
   }
 }
 
