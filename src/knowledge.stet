@@ -230,7 +230,6 @@ pub proof fn shuffled_cards_have_no_faces(
 
   zones = session.play.zones
   steps = session.play.steps
-  each_start_is_legal(zones.size, steps, end)
   cards_are_distinct(zones.size, steps[..end])
   prove every card in piles_after(zones.size, steps[..end])[zone] {
     not can_name(zones, steps[..end], seat, card)

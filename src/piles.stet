@@ -1,5 +1,4 @@
 // Facts about piles of anything, which the proofs use for both cards and handles.
-import ./legal { are_depths }
 import ./play { Place, can_move, moved }
 
 // Whether nothing is in two places.

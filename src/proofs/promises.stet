@@ -36,6 +36,8 @@ proof fn same_contents_same_text(
   claim if sent.text() returns text and other_sent.text() returns other_text { text == other_text }
 
   prove other_sent.messages.map(each => each.face) == shown
+
+  // So both streams' notes were screened by the same faces.
   prove every at, message in sent.messages { message.notes == other_sent.messages[at].notes }
 }
 
@@ -120,8 +122,6 @@ proof fn hidden_shuffles_give_same_events(session: Session, other: Session, seat
     handles_after(zones, session.play.steps[..count], seat)
       == handles_after(zones, other.play.steps[..count], seat)
   } by {
-    each_start_is_legal(zones.size, session.play.steps, count)
-    each_start_is_legal(zones.size, other.play.steps, count)
     same_handles(zones, session.play.steps[..count], other.play.steps[..count], seat)
   }
 
@@ -133,8 +133,6 @@ proof fn hidden_shuffles_give_same_events(session: Session, other: Session, seat
   } by {
     each_start_is_legal(zones.size, session.play.steps, i + 1)
     each_start_is_legal(zones.size, other.play.steps, i + 1)
-    same_handles(zones, session.play.steps[..i], other.play.steps[..i], seat)
-    handles_fit_the_table(zones, session.play.steps[..i], seat)
     handles_fit_the_table(zones, other.play.steps[..i], seat)
   }
 }

@@ -28,6 +28,4 @@ proof fn one_more_line(text: [u8], line: [u8]) {
 
   spec lines = text.parts('\n')
   claim (text + line + ['\n']).parts('\n') == lines[..lines.size - 1] + [line, []]
-
-  if not text.is_empty() { prove text == text[..text.size - 1] + ['\n'] + [] }
 }
