@@ -367,6 +367,26 @@ test "decode prints a seat's view after any move" with scenarios {
   })
 }
 
+const first_example: [u8] = embed "../examples/peek.txt"
+
+test "the first example in README.md gives the views that it shows" with scenarios {
+  with_tool(() => {
+    expect run_command("encode - out", input: first_example) == CommandResult {}
+    expect run_command("decode out/ann.jsonl --after 4") == printed("""
+      ann's view after move 4
+      deck      2  #9, #10
+      ann-hand  1  #6 King
+      bob-hand  2  #8, #7 Ace
+      """)
+    expect run_command("decode out/ann.jsonl") == printed("""
+      ann's view after move 5
+      deck      2  #9, #10
+      ann-hand  1  #6 King
+      bob-hand  2  #11, #12
+      """)
+  })
+}
+
 test "decode refuses a move that isn't there, and damage anywhere in the stream" with scenarios {
   with_tool(() => {
     expect run_command("encode game out") == CommandResult {}
